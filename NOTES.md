@@ -1,0 +1,13 @@
+# Notes
+
+## Open questions
+- **Where is the clearance measured from?** SPEC.md gives an eye height but no head height. So it's measured straight up from the eye of each spectator in front, as a stadium's "C value" is, and has to include the top of the head. A clearance of 0 accepts a line through someone's eyes.
+- **Does the clearance apply to railings and the roof?** SPEC.md asks for it only over rows, so it doesn't. A line that exactly touches a railing's top or the roof edge is clear.
+- **What shape is the roof?** Only its edge is given. Everything above the edge is taken to be solid, so a line that passes over it is blocked. Headroom behind the edge isn't checked.
+
+## Rules that always hold
+1. If my row is called clear, my lines to the touchline and the high ball clear every row in front by the required amount, and every railing. A fraction of a millimetre short is short.
+2. If the roof hides the touchline or the high ball from me, my row is never called clear.
+3. No height is rounded down into an obstruction, and I'm never told that I have more room than I do.
+4. Every step of the stand is one that the club said it can build.
+5. If those steps can give everyone a clear view, the club gets such a stand, and no other has any row lower.
