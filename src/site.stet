@@ -1,0 +1,165 @@
+// Everything about a stand that's known before its heights are chosen.
+import ./geometry { Length, Point, PositiveLength, max_length }
+import ./profile { Name, Profile, Steps }
+
+// The distances of a row's two edges and its spectators' eyes.
+pub data Row { front: PositiveLength, eye: PositiveLength, back: PositiveLength }
+  where front < eye <= back
+
+// `row` is the index of the row that it stands on, or none if it's on the ground.
+pub data Railing { name: Name, distance: PositiveLength, height: Length, row: Size? }
+
+pub type Site {
+  pub readonly rows: List<Row>,
+  pub readonly eye_height: PositiveLength,
+  pub readonly clearance: Length,
+  pub readonly front_steps: Steps,
+  pub readonly steps: Steps,
+  pub readonly railings: List<Railing>,
+  pub readonly roof: Point?,
+  pub readonly high_ball: Point,
+}
+  claim @rows.size > 0 and are_in_order(@rows)
+  claim every railing in @railings { is_placed(railing, @rows) }
+  claim every step in @front_steps { step * @rows.size <= max_length }
+  claim every step in @steps { step * @rows.size <= max_length }
+  claim @high_ball.distance <= 0
+  claim if @roof is some(edge) { edge.distance >= 0 }
+
+pub spec fn are_in_order(rows: [Row]) -> Bool {
+  every row in 0..rows.size {
+    every ahead in 0..row { rows[ahead].back <= rows[row].front }
+  }
+}
+
+pub spec fn is_placed(railing: Railing, rows: [Row]) -> Bool {
+  match railing.row {
+    some(row) => row < rows.size and railing.distance == rows[row].front
+    none => rows.size > 0 and railing.distance <= rows[0].front
+  }
+}
+
+// The ways in which a profile's values can fail to fit together.
+pub type Misfit =
+  | too_deep
+  | too_tall
+  | eye_outside_row(number: Int)
+  | railing_needs_one_place(Name)
+  | railing_on_missing_row(Name)
+  | railing_under_stand(Name)
+
+pub fn Misfit.message(self) -> Text {
+  limit = "{max_length.with_commas()} mm"
+  match self {
+    :too_deep => "the rows end more than {limit} from the touchline"
+    :too_tall => "the tallest step times the number of rows is more than {limit}"
+    :eye_outside_row(number) => "row {number} has to be deeper than eye_from_back"
+    :railing_needs_one_place(name) => "railing \"{name}\" needs a distance or a row, but not both"
+    :railing_on_missing_row(name) => "railing \"{name}\" is on a row that the stand doesn't have"
+    :railing_under_stand(name) => "railing \"{name}\" is behind the stand's front, so give its row"
+  }
+}
+
+pub fn Site.new(given: Profile) -> Site {
+  // Every measurement is the one that the club gave.
+  claim if succeeds {
+    has_given_rows(result.rows, given)
+      and result.rows.size == given.row_depths.size
+      and result.eye_height == given.eye_height
+      and result.clearance == given.clearance
+      and result.front_steps == given.front_steps
+      and result.steps == given.steps
+      and result.high_ball.distance == -given.high_ball.into_pitch
+      and result.high_ball.height == given.high_ball.height
+  }
+
+  claim if succeeds {
+    match given.roof {
+      some(edge) => result.roof == Point { distance: edge.distance, height: edge.height }
+      none => result.roof is none
+    }
+  }
+
+  claim if succeeds {
+    result.railings.size == given.railings.size
+      and every at, railing in result.railings { is_as_given(railing, given.railings[at]) }
+  }
+
+  rows = lay_out_rows(given)
+  tallest_step = max_length / rows.size
+  if given.front_steps.any(step => step > tallest_step)
+      or given.steps.any(step => step > tallest_step) {
+    fail Misfit.too_tall
+  }
+
+  railings = given.railings.map(railing => place_railing(railing, rows))
+  Site {
+    rows,
+    eye_height: given.eye_height,
+    clearance: given.clearance,
+    front_steps: given.front_steps,
+    steps: given.steps,
+    railings,
+    roof: given.roof.map(edge => Point { distance: edge.distance, height: edge.height }),
+    high_ball: Point { distance: -given.high_ball.into_pitch, height: given.high_ball.height },
+  }
+}
+
+pub spec fn has_given_rows(rows: [Row], given: Profile) -> Bool {
+  rows.size <= given.row_depths.size and every at, row in rows {
+    row.front == (if at == 0 { given.front } else { rows[at - 1].back })
+      and row.back - row.front == given.row_depths[at]
+      and row.back - row.eye == given.eye_from_back
+  }
+}
+
+pub spec fn is_as_given(railing: Railing, given: profile.Railing) -> Bool {
+  railing.name == given.name and railing.height == given.height and match railing.row {
+    some(row) => given.row is some(number) and number == row + 1
+    none => given.distance == railing.distance
+  }
+}
+
+fn lay_out_rows(given: Profile) -> List<Row> {
+  claim if succeeds {
+    result.size == given.row_depths.size and has_given_rows(result, given) and are_in_order(result)
+  }
+
+  var rows = List<Row>()
+  var front: PositiveLength = given.front
+  for at, depth in given.row_depths {
+    invariant rows.size == at and has_given_rows(rows, given) and are_in_order(rows)
+    invariant front == if at == 0 { given.front } else { rows[at - 1].back }
+    invariant every row in rows { row.back <= front }
+
+    if depth <= given.eye_from_back { fail Misfit.eye_outside_row(at + 1) }
+    back = PositiveLength.of(front + depth) else fail Misfit.too_deep
+    rows.push(Row { front, eye: back - given.eye_from_back, back })
+    front = back
+  }
+
+  rows
+}
+
+fn place_railing(given: profile.Railing, rows: [Row]) -> Railing {
+  require rows.size > 0
+  claim if succeeds { is_placed(result, rows) and is_as_given(result, given) }
+
+  name = given.name
+  match (given.distance, given.row) {
+    (some(distance), none) => {
+      if distance > rows[0].front { fail Misfit.railing_under_stand(name) }
+      Railing { name, distance, height: given.height, row: none }
+    }
+    (none, some(number)) => {
+      if number < 1 or number > rows.size { fail Misfit.railing_on_missing_row(name) }
+      Railing { name, distance: rows[number - 1].front, height: given.height, row: number - 1 }
+    }
+    else => fail Misfit.railing_needs_one_place(name)
+  }
+}
+
+// The heights that are available for the step up to this row.
+pub fn Site.steps_to(self, row: Int) -> [Length] {
+  if row == 0 { @front_steps } else { @steps }
+}
