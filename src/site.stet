@@ -163,3 +163,31 @@ fn place_railing(given: profile.Railing, rows: [Row]) -> Railing {
 pub fn Site.steps_to(self, row: Int) -> [Length] {
   if row == 0 { @front_steps } else { @steps }
 }
+
+// In these three, `floors` has to reach as far back as the row that's asked about.
+pub fn Site.eye(self, floors: [Length], row: Int) -> Point {
+  require 0 <= row < floors.size <= @rows.size
+
+  Point { distance: @rows[row].eye, height: floors[row] + @eye_height }
+}
+
+// The lowest point at which a line from further back may cross this row.
+pub fn Site.over_heads(self, floors: [Length], row: Int) -> Point {
+  require 0 <= row < floors.size <= @rows.size
+
+  Point { distance: @rows[row].eye, height: floors[row] + @eye_height + @clearance }
+}
+
+pub fn Railing.top(self, floors: [Length]) -> Point {
+  require @is_in_front_of(floors.size)
+
+  Point {
+    distance: @distance,
+    height: if @row is some(row) { floors[row] + @height } else { @height },
+  }
+}
+
+// Whether it's on the ground or on an earlier row, so that it doesn't rise with this one.
+pub fn Railing.is_in_front_of(self, row: Int) -> Bool {
+  if @row is some(own) { own < row } else { true }
+}

@@ -1,0 +1,117 @@
+// Checks what one row of a finished stand can see, however its heights were chosen.
+import ./geometry { Length, Point, SightLine, touchline }
+import ./site { Site }
+import ./visibility { clears_railings, clears_rows, has_clear_view, hits_roof, sees }
+
+// Each number is an index into the site's rows or railings.
+pub type Obstacle = heads(Size) | railing(Size) | roof
+
+// A line misses the obstacle by `spare` mm, beyond any required clearance. It's blocked if that's
+// negative.
+pub data Limit { obstacle: Obstacle, spare: Int }
+
+// The tightest limit of each kind on one line, or none if the line passes nothing of that kind.
+pub data Sight { heads: Limit?, railing: Limit?, roof: Limit? }
+
+pub data View { touchline: Sight, high_ball: Sight }
+
+pub fn blocks(limit: Limit?) -> Bool { limit is some(found) and found.spare < 0 }
+
+pub fn Sight.is_clear(self) -> Bool { not (blocks(@heads) or blocks(@railing) or blocks(@roof)) }
+
+pub fn View.is_clear(self) -> Bool { @touchline.is_clear() and @high_ball.is_clear() }
+
+pub fn view_from(site: Site, floors: [Length], row: Int) -> View {
+  require 0 <= row < floors.size, floors.size == site.rows.size
+  claim result.is_clear() == has_clear_view(site, floors, row)
+
+  // However the line is worked out, nobody whose eyes are behind the roof edge and above it sees a
+  // ball that's above it too.
+  claim if site.roof is some(edge)
+      and edge.distance <= site.rows[row].eye
+      and site.high_ball.height > edge.height
+      and floors[row] + site.eye_height > edge.height {
+    not result.is_clear()
+  }
+
+  // Nor does anybody see the touchline without sitting higher than everyone in front.
+  claim if result.is_clear() {
+    every ahead in 0..row { floors[row] > floors[ahead] + site.clearance }
+  }
+
+  View {
+    touchline: look_at(site, floors, row, touchline),
+    high_ball: look_at(site, floors, row, site.high_ball),
+  }
+}
+
+fn look_at(site: Site, floors: [Length], row: Int, target: Point) -> Sight {
+  require 0 <= row < floors.size, floors.size == site.rows.size, target.distance <= 0
+  claim blocks(result.heads) == not clears_rows(site, floors, row, target)
+  claim blocks(result.railing) == not clears_railings(site, floors, row, target)
+  claim blocks(result.roof) == hits_roof(site, floors, row, target)
+
+  line = SightLine { eye: site.eye(floors, row), target }
+  Sight {
+    heads: tightest_row(site, floors, row, line),
+    railing: tightest_railing(site, floors, line),
+    roof: roof_limit(site, line),
+  }
+}
+
+fn tightest_row(site: Site, floors: [Length], row: Int, line: SightLine) -> Limit? {
+  require 0 <= row < floors.size, floors.size == site.rows.size
+  claim every ahead in 0..row {
+    result is some(limit) and limit.spare <= line.room_over(site.over_heads(floors, ahead))
+  }
+
+  claim if result is some(limit) {
+    limit.obstacle is :heads(ahead)
+      and ahead < row
+      and limit.spare == line.room_over(site.over_heads(floors, ahead))
+  }
+
+  var tightest: Limit? = none
+  for ahead in 0..row {
+    spare = line.room_over(site.over_heads(floors, ahead))
+    tightest = tighter(tightest, Limit { obstacle: :heads(ahead), spare })
+  }
+
+  tightest
+}
+
+fn tightest_railing(site: Site, floors: [Length], line: SightLine) -> Limit? {
+  require floors.size == site.rows.size
+  claim every railing in site.railings {
+    if railing.distance < line.eye.distance {
+      result is some(limit) and limit.spare <= line.room_over(railing.top(floors))
+    }
+  }
+
+  claim if result is some(limit) {
+    limit.obstacle is :railing(at)
+      and at < site.railings.size
+      and site.railings[at].distance < line.eye.distance
+      and limit.spare == line.room_over(site.railings[at].top(floors))
+  }
+
+  var tightest: Limit? = none
+  for at, railing in site.railings {
+    if railing.distance >= line.eye.distance { continue }
+    spare = line.room_over(railing.top(floors))
+    tightest = tighter(tightest, Limit { obstacle: :railing(at), spare })
+  }
+
+  tightest
+}
+
+fn roof_limit(site: Site, line: SightLine) -> Limit? {
+  edge = try site.roof
+  if edge.distance > line.eye.distance { return none }
+  Limit { obstacle: :roof, spare: line.room_under(edge) }
+}
+
+// On a tie this takes `next`, so that the nearer of two rows is the one that's named.
+fn tighter(so_far: Limit?, next: Limit) -> Limit {
+  if so_far is some(limit) and limit.spare < next.spare { limit } else { next }
+}

@@ -1,0 +1,52 @@
+import ./profile { Profile, RoofEdge }
+import ./samples { fence, rail, terrace }
+
+fn roofed(distance: Length, height: Length) -> Site {
+  Site(Profile { ..terrace(), roof: RoofEdge { distance, height } })
+}
+
+test "nothing limits the front row of an open terrace" {
+  open = Sight { heads: none, railing: none, roof: none }
+  expect view_from(Site(terrace()), [0, 360, 737], 0) == View { touchline: open, high_ball: open }
+}
+
+test "exactly the clearance is enough, and five sixths of a millimetre less isn't" {
+  enough = view_from(Site(terrace()), [0, 360, 737], 1)
+  expect enough.is_clear() and enough.touchline.heads == Limit { obstacle: :heads(0), spare: 0 }
+
+  short = view_from(Site(terrace()), [0, 359, 737], 1)
+  expect not short.is_clear() and short.touchline.heads == Limit { obstacle: :heads(0), spare: -1 }
+}
+
+test "a row can be blocked by one further ahead than the next" {
+  view = view_from(Site(terrace()), [0, 0, 400], 2)
+  expect view.touchline.heads == Limit { obstacle: :heads(0), spare: -158 }
+  expect view.high_ball.is_clear() and not view.is_clear()
+}
+
+test "a railing counts for its own row and those behind, but not those in front" {
+  site = Site(Profile { ..terrace(), railings: [rail(2, 1000), fence(1000, 100)] })
+  floors: List<Length> = [0, 360, 760]
+  expect view_from(site, floors, 0).touchline.railing == Limit { obstacle: :railing(1), spare: 140 }
+  expect view_from(site, floors, 1).touchline.railing == Limit { obstacle: :railing(0), spare: -60 }
+  expect view_from(site, floors, 2).touchline.railing == Limit { obstacle: :railing(0), spare: 40 }
+}
+
+test "a tall fence hides the high ball too" {
+  view = view_from(Site(Profile { ..terrace(), railings: [fence(4000, 2000)] }), [0, 360, 737], 0)
+  expect view.high_ball.railing == Limit { obstacle: :railing(0), spare: -300 }
+}
+
+test "the roof blocks a line that's half a millimetre above its edge" {
+  expect view_from(roofed(3000, 2200), [0, 360, 737], 0).is_clear()
+
+  view = view_from(roofed(2999, 2200), [0, 360, 737], 0)
+  expect view.high_ball.roof == Limit { obstacle: :roof, spare: -1 }
+  expect view.touchline.is_clear() and not view.is_clear()
+}
+
+test "a roof edge counts from straight above the eye, and can hide the touchline" {
+  expect view_from(roofed(5001, 1000), [0, 360, 737], 0).is_clear()
+  expect view_from(roofed(5000, 1000), [0, 360, 737], 0).touchline.roof
+    == Limit { obstacle: :roof, spare: -200 }
+}
