@@ -1,0 +1,104 @@
+// Chooses a stand's heights, one row at a time from the front. Raising a row never helps it to see
+// under the roof or over its own railing, and only makes things harder for those behind. So each
+// row takes the lowest step that lets it see the touchline over what's in front.
+import ./geometry { Length, lowest_eye_over }
+import ./site { Site }
+import ./visibility { top_of }
+
+// Returns the height of each row's floor above the pitch.
+pub fn lowest_floors(site: Site) -> List<Length> {
+  claim result.size == site.rows.size and uses_available_steps(site, result)
+  claim every row in 0..result.size { takes_lowest_step(site, result, row) }
+
+  var floors = List<Length>()
+  for row in 0..site.rows.size {
+    invariant floors.size == row
+      and floor_before(floors, row) * site.rows.size <= row * geometry.max_length
+    invariant uses_available_steps(site, floors)
+    invariant every done in 0..row { takes_lowest_step(site, floors, done) }
+
+    previous = floors.last() else 0
+    rise = lowest_eye(site, floors) - site.eye_height - previous
+    floors.push(previous + choose_step(site.steps_to(row), rise))
+  }
+
+  floors
+}
+
+// The lowest eye from which the row behind `floors` sees the touchline over everything in front.
+fn lowest_eye(site: Site, floors: [Length]) -> Int {
+  require floors.size < site.rows.size
+  claim every eye: Int {
+    if eye >= 0 { (eye >= result) == is_high_enough(site, floors, eye) }
+  }
+
+  row = floors.size
+  distance = site.rows[row].eye
+  var lowest = 0
+  for ahead in 0..row {
+    lowest = max(lowest, lowest_eye_over(site.over_heads(floors, ahead), distance))
+  }
+
+  for railing in site.railings {
+    if railing.is_in_front_of(row) {
+      lowest = max(lowest, lowest_eye_over(railing.top(floors), distance))
+    }
+  }
+
+  lowest
+}
+
+// The lowest step that's at least `rise`. If none is, the tallest comes nearest, and the row is
+// reported as blocked when its view is checked.
+fn choose_step(steps: [Length], rise: Int) -> Length {
+  require steps.size > 0
+  claim steps.has(result)
+  claim every step in steps {
+    if step >= rise { rise <= result <= step } else { step <= result }
+  }
+
+  steps.filter(step => step >= rise).min() else steps.max() else panic("there's at least one step")
+}
+
+pub spec fn floor_before(floors: [Length], row: Int) -> Int {
+  require 0 <= row <= floors.size
+
+  if row == 0 { 0 } else { floors[row - 1] }
+}
+
+pub spec fn uses_available_steps(site: Site, floors: [Length]) -> Bool {
+  every row in 0..floors.size {
+    (if row == 0 { site.front_steps } else { site.steps }).any(
+      step => floors[row] == floor_before(floors, row) + step
+    )
+  }
+}
+
+// An eye at this height in the row behind `floors` sees the touchline over everything in front.
+pub spec fn is_high_enough(site: Site, floors: [Length], eye: Int) -> Bool {
+  require floors.size < site.rows.size
+
+  row = floors.size
+  distance = site.rows[row].eye
+  (every ahead in 0..row {
+    eye * site.rows[ahead].eye >= (floors[ahead] + site.eye_height + site.clearance) * distance
+  })
+    and every railing in site.railings {
+      if railing.is_in_front_of(row) {
+        eye * railing.distance >= top_of(railing, floors) * distance
+      }
+    }
+}
+
+// If any available step would make this row high enough, then it's high enough, and no higher than
+// that step would make it.
+pub spec fn takes_lowest_step(site: Site, floors: [Length], row: Int) -> Bool {
+  require 0 <= row < floors.size <= site.rows.size
+
+  every step in site.steps_to(row) {
+    if is_high_enough(site, floors[..row], floor_before(floors, row) + step + site.eye_height) {
+      floors[row] <= floor_before(floors, row) + step
+        and is_high_enough(site, floors[..row], floors[row] + site.eye_height)
+    }
+  }
+}
