@@ -1,0 +1,122 @@
+// The proof that choosing one step at a time finds the lowest clear stand, whenever there is one.
+import ./design {
+  floor_before, is_high_enough, lowest_floors, takes_lowest_step, uses_available_steps,
+}
+import ./geometry { Length, Point, touchline }
+import ./site { Site }
+import ./visibility { above, clears_railings, clears_rows, has_clear_view, hits_roof, sees, top_of }
+
+// Take any other stand that's built from the available steps, and whose first `count` rows have a
+// clear view. Those rows have a clear view in our stand too, and none of them is higher.
+pub proof fn no_clear_stand_is_lower(site: Site, other: [Length], count: Int) {
+  require other.size == site.rows.size, 0 <= count <= other.size, uses_available_steps(site, other)
+  require every row in 0..count { has_clear_view(site, other, row) }
+  claim every row in 0..count { has_clear_view(site, lowest_floors(site), row) }
+  claim every row in 0..count { lowest_floors(site)[row] <= other[row] }
+
+  stays_clear_and_lower(site, lowest_floors(site), other, count)
+}
+
+proof fn stays_clear_and_lower(site: Site, floors: [Length], other: [Length], count: Int) {
+  require floors.size == site.rows.size, other.size == site.rows.size, 0 <= count <= other.size
+  require uses_available_steps(site, other)
+  require every row in 0..count { takes_lowest_step(site, floors, row) }
+  require every row in 0..count { has_clear_view(site, other, row) }
+  claim every row in 0..count {
+    has_clear_view(site, floors, row) and floors[row] <= other[row]
+  }
+
+  if count > 0 {
+    last = count - 1
+    stays_clear_and_lower(site, floors, other, last)
+    same_step_is_enough(site, floors, other, last)
+    lower_row_is_clear(site, floors, other, last)
+  }
+}
+
+// The step that the other stand takes to this row is also enough from our floor, which is no
+// higher.
+proof fn same_step_is_enough(site: Site, floors: [Length], other: [Length], row: Int) {
+  require floors.size == site.rows.size, other.size == site.rows.size, 0 <= row < other.size
+  require sees(site, other, row, touchline)
+  require if row > 0 {
+    floors[row - 1] <= other[row - 1] and sees(site, floors, row - 1, touchline)
+  }
+
+  spec eye = floor_before(floors, row) + other[row] - floor_before(other, row) + site.eye_height
+  claim is_high_enough(site, floors[..row], eye)
+
+  if row > 0 {
+    distance = site.rows[row].eye
+    near_distance = site.rows[row - 1].eye
+    near_eye = floors[row - 1] + site.eye_height
+
+    // It clears the nearest row, and so it clears everything that that row clears.
+    prove eye * near_distance >= (near_eye + site.clearance) * distance
+    prove every ahead in 0..row - 1 {
+      eye * site.rows[ahead].eye >= (floors[ahead] + site.eye_height + site.clearance) * distance
+    } by {
+      steeper_line_clears(
+        eye,
+        distance,
+        near_eye,
+        near_distance,
+        floors[ahead] + site.eye_height + site.clearance,
+        site.rows[ahead].eye,
+      )
+    }
+
+    prove every railing in site.railings {
+      if railing.is_in_front_of(row) {
+        eye * railing.distance >= top_of(railing, floors) * distance
+      }
+    } by {
+      steeper_line_clears(
+        eye,
+        distance,
+        near_eye,
+        near_distance,
+        top_of(railing, floors),
+        railing.distance,
+      )
+    }
+  }
+}
+
+proof fn steeper_line_clears(
+  eye: Int,
+  distance: Int,
+  near_eye: Int,
+  near_distance: Int,
+  top: Int,
+  top_distance: Int,
+) {
+  require distance > 0,
+    near_distance > 0,
+    top_distance > 0,
+    eye * near_distance >= near_eye * distance
+  claim if near_eye * top_distance >= top * near_distance { eye * top_distance >= top * distance }
+}
+
+// So long as it stays high enough for what's in front, a row loses nothing by being lower.
+proof fn lower_row_is_clear(site: Site, floors: [Length], other: [Length], row: Int) {
+  require floors.size == site.rows.size, other.size == site.rows.size, 0 <= row < other.size
+  require has_clear_view(site, other, row), floors[row] <= other[row]
+  require is_high_enough(site, floors[..row], floors[row] + site.eye_height)
+  claim has_clear_view(site, floors, row)
+
+  prove not hits_roof(site, floors, row, touchline)
+  prove not hits_roof(site, floors, row, site.high_ball)
+  prove clears_rows(site, floors, row, touchline)
+  prove clears_railings(site, floors, row, touchline)
+
+  high_ball_clears_too(site, floors, row)
+}
+
+// Behind the touchline, the line to a high ball is never below the line to the touchline.
+proof fn high_ball_clears_too(site: Site, floors: [Length], row: Int) {
+  require floors.size == site.rows.size, 0 <= row < floors.size
+  require clears_rows(site, floors, row, touchline), clears_railings(site, floors, row, touchline)
+  claim clears_rows(site, floors, row, site.high_ball)
+  claim clears_railings(site, floors, row, site.high_ball)
+}
