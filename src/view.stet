@@ -21,6 +21,16 @@ pub fn Sight.is_clear(self) -> Bool { not (blocks(@heads) or blocks(@railing) or
 
 pub fn View.is_clear(self) -> Bool { @touchline.is_clear() and @high_ball.is_clear() }
 
+pub fn Sight.limits(self) -> List<Limit> { [@heads, @railing, @roof].filter_map(limit => limit) }
+
+pub fn Sight.tightest(self) -> Limit? { @limits().min_by(limit => limit.spare) }
+
+// A clear line to the high ball often passes closest to the heads in front, but it's the roof that
+// would hide a higher ball.
+pub fn View.high_ball_limit(self) -> Limit? {
+  if @high_ball.is_clear() { @high_ball.roof } else { @high_ball.tightest() }
+}
+
 pub fn view_from(site: Site, floors: [Length], row: Int) -> View {
   require 0 <= row < floors.size, floors.size == site.rows.size
   claim result.is_clear() == has_clear_view(site, floors, row)

@@ -1,0 +1,103 @@
+// Puts a stand into words: a table of its rows, what blocks any of them, and a summary.
+import unicode
+import ./stand { Stand }
+import ./view { Limit, Obstacle, Sight }
+import ./visibility
+
+pub fn describe(stand: Stand) -> Text {
+  sections: List<Text> = [row_table(stand), blockages(stand), summary(stand)]
+  sections.filter(section => not section.is_empty()).join("\n")
+}
+
+table Column      | title: Str        | align: unicode.Align {
+  row             | "Row"             | :right
+  step            | "Step"            | :right
+  floor           | "Floor"           | :right
+  touchline_limit | "Touchline limit" | :left
+  touchline_spare | "Spare"           | :right
+  high_ball_limit | "High ball limit" | :left
+  high_ball_spare | "Spare"           | :right
+  verdict         | "View"            | :left
+}
+
+fn row_table(stand: Stand) -> Text {
+  var lines: List<List<Text>> = [Column.all.map(column => "{column.title}")]
+  for row in 0..stand.views.size {
+    lines.push(Column.all.map(column => cell(stand, row, column)))
+  }
+
+  unicode.format_table(lines, Column.all.map(column => column.align))
+}
+
+fn cell(stand: Stand, row: Int, column: Column) -> Text {
+  require 0 <= row < stand.views.size
+  claim if column is :verdict {
+    (result == "clear") == visibility.has_clear_view(stand.site, stand.floors, row)
+  }
+
+  seen = stand.views[row]
+  match column {
+    :row => "{row + 1}"
+    :step => "{stand.step_to(row)}"
+    :floor => "{stand.floors[row]}"
+    :touchline_limit => limit_name(stand, seen.touchline.tightest())
+    :touchline_spare => limit_spare(seen.touchline.tightest())
+    :high_ball_limit => limit_name(stand, seen.high_ball_limit())
+    :high_ball_spare => limit_spare(seen.high_ball_limit())
+    :verdict => if seen.is_clear() { "clear" } else { "BLOCKED" }
+  }
+}
+
+fn limit_name(stand: Stand, limit: Limit?) -> Text {
+  if limit is some(found) { obstacle_name(stand, found.obstacle) } else { "nothing" }
+}
+
+fn limit_spare(limit: Limit?) -> Text {
+  if limit is some(found) { "{found.spare}" } else { "-" }
+}
+
+fn obstacle_name(stand: Stand, obstacle: Obstacle) -> Text {
+  match obstacle {
+    :heads(row) => "heads in row {row + 1}"
+    :railing(at) => stand.site.railings[at].name
+    :roof => "roof edge"
+  }
+}
+
+fn blockages(stand: Stand) -> Text {
+  var text = ""
+  for row, seen in stand.views {
+    text += blockages_of(stand, seen.touchline, "Row {row + 1}'s line to the touchline")
+    text += blockages_of(stand, seen.high_ball, "Row {row + 1}'s line to the high ball")
+  }
+
+  text
+}
+
+fn blockages_of(stand: Stand, sight: Sight, subject: Str) -> Text {
+  var text = ""
+  for limit in sight.limits() {
+    if not view.blocks(limit) { continue }
+    fault = match limit.obstacle {
+      :heads(_) => "short of the clearance over"
+      :railing(_) => "below the top of"
+      :roof => "above"
+    }
+
+    text += "{subject} is {-limit.spare} mm {fault} the {obstacle_name(stand, limit.obstacle)}.\n"
+  }
+
+  text
+}
+
+// What this says about other choices of steps is proved in lowest.stet.
+fn summary(stand: Stand) -> Text {
+  rows = stand.floors.size
+  height = "The back row's floor is {stand.floors[rows - 1]} mm above the pitch.\n"
+  first_blocked = stand.first_blocked_row()
+    else return "{height}Every row is clear, and these steps make no lower stand that is.\n"
+
+  blocked = stand.views.count(seen => not seen.is_clear())
+  hopeless = if first_blocked == 0 { "row 1" } else { "all of rows 1 to {first_blocked + 1}" }
+  "{height}Blocked rows: {blocked} of {rows}. No choice of these steps clears {hopeless}.\n"
+}
