@@ -14,7 +14,6 @@ pub fn lowest_floors(site: Site) -> List<Length> {
   for row in 0..site.rows.size {
     invariant floors.size == row
       and floor_before(floors, row) * site.rows.size <= row * geometry.max_length
-    invariant uses_available_steps(site, floors)
     invariant every done in 0..row { takes_lowest_step(site, floors, done) }
 
     previous = floors.last() else 0

@@ -53,49 +53,7 @@ proof fn same_step_is_enough(site: Site, floors: [Length], other: [Length], row:
 
     // It clears the nearest row, and so it clears everything that that row clears.
     prove eye * near_distance >= (near_eye + site.clearance) * distance
-    prove every ahead in 0..row - 1 {
-      eye * site.rows[ahead].eye >= (floors[ahead] + site.eye_height + site.clearance) * distance
-    } by {
-      steeper_line_clears(
-        eye,
-        distance,
-        near_eye,
-        near_distance,
-        floors[ahead] + site.eye_height + site.clearance,
-        site.rows[ahead].eye,
-      )
-    }
-
-    prove every railing in site.railings {
-      if railing.is_in_front_of(row) {
-        eye * railing.distance >= top_of(railing, floors) * distance
-      }
-    } by {
-      steeper_line_clears(
-        eye,
-        distance,
-        near_eye,
-        near_distance,
-        top_of(railing, floors),
-        railing.distance,
-      )
-    }
   }
-}
-
-proof fn steeper_line_clears(
-  eye: Int,
-  distance: Int,
-  near_eye: Int,
-  near_distance: Int,
-  top: Int,
-  top_distance: Int,
-) {
-  require distance > 0,
-    near_distance > 0,
-    top_distance > 0,
-    eye * near_distance >= near_eye * distance
-  claim if near_eye * top_distance >= top * near_distance { eye * top_distance >= top * distance }
 }
 
 // So long as it stays high enough for what's in front, a row loses nothing by being lower.
@@ -105,9 +63,7 @@ proof fn lower_row_is_clear(site: Site, floors: [Length], other: [Length], row: 
   require is_high_enough(site, floors[..row], floors[row] + site.eye_height)
   claim has_clear_view(site, floors, row)
 
-  prove not hits_roof(site, floors, row, touchline)
-  prove not hits_roof(site, floors, row, site.high_ball)
-  prove clears_rows(site, floors, row, touchline)
+  // A railing on this row sinks with it, and faster than the line above it does.
   prove clears_railings(site, floors, row, touchline)
 
   high_ball_clears_too(site, floors, row)

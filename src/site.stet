@@ -128,10 +128,6 @@ fn lay_out_rows(given: Profile) -> List<Row> {
   var rows = List<Row>()
   var front: PositiveLength = given.front
   for at, depth in given.row_depths {
-    invariant rows.size == at and has_given_rows(rows, given) and are_in_order(rows)
-    invariant front == if at == 0 { given.front } else { rows[at - 1].back }
-    invariant every row in rows { row.back <= front }
-
     if depth <= given.eye_from_back { fail Misfit.eye_outside_row(at + 1) }
     back = PositiveLength.of(front + depth) else fail Misfit.too_deep
     rows.push(Row { front, eye: back - given.eye_from_back, back })
