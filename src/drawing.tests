@@ -12,6 +12,10 @@ test "each eye shows its row's verdict, and the first blocked row's lines are dr
   expect draw(Stand.lowest(Site(given))).contains("sight lines of row 2")
 }
 
+test "an open terrace is drawn with no roof" {
+  expect picture(terrace()).count("o") == 3 and not picture(terrace()).contains("=")
+}
+
 test "a blocked row shows even when clear ones share its cell" {
   far_roof = RoofEdge { distance: max_length, height: 0 }
   drawn = picture(Profile { ..terrace(), railings: [fence(1000, 250)], roof: far_roof })

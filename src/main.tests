@@ -36,6 +36,22 @@ test "a profile that can't be used exits with 2, and says why" with scenarios {
   })
 }
 
+table Mistake | before: Str | after: Str    | message: Str {
+  deep        | ": 5000"    | ": 999999999" | "the rows end more than 1,000,000,000 mm from the touchline"
+  tall        | "550"       | "999999999"   | "the tallest step times the number of rows is more than 1,000,000,000 mm"
+  shallow     | "1200, 800" | "150, 800"    | "row 5 has to be deeper than eye_from_back"
+  unplaced    | `"row": 5,` | ""            | `railing "gangway rail" needs a distance or a row, but not both`
+  buried      | "3500"      | "5001"        | `railing "hoarding" is behind the stand's front, so give its row`
+}
+
+test "measurements that don't fit together are explained" with scenarios {
+  mistake = each(Mistake.all)
+  with_tool(() => {
+    input = club.replace(mistake.before, mistake.after)
+    expect run_command("-", input: input) == refusal(mistake.message)
+  })
+}
+
 test "a reader that goes away ends the tool with 141" with scenarios {
   with_tool(() => {
     process = start_command("club.json")
