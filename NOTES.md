@@ -11,3 +11,15 @@
 3. No height is rounded down into an obstruction, and I'm never told that I have more room than I do.
 4. Every step of the stand is one that the club said it can build.
 5. If those steps can give everyone a clear view, the club gets such a stand, and no other has any row lower.
+
+## Other rules
+- A row that no step lifts over what's in front takes the tallest step, and the rows behind it are still built and checked.
+- A row is raised to see the touchline even if the roof then hides its high ball.
+- Railings are solid, so nobody sees through or under one.
+- The roof doesn't limit a row whose eyes are in front of its edge.
+- A railing on the ground has to be behind the touchline, and no further back than the stand's front.
+- Each row has to be deeper than `eye_from_back`.
+- No length is negative, so the stand can't start below the pitch, and the roof can't reach past the touchline.
+- To keep the arithmetic exact, no length may pass 1,000 km. Nor may the stand's back edge, or the tallest step times the number of rows.
+- A profile with an unknown or repeated name, or a fraction of a millimetre, is refused.
+- Where several rows share a character in the drawing, it shows as blocked if any of them is.
