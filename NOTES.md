@@ -11,6 +11,7 @@
 3. No height is rounded down into an obstruction, and I'm never told that I have more room than I do.
 4. Every step of the stand is one that the club said it can build.
 5. If those steps can give everyone a clear view, the club gets such a stand, and no other has any row lower.
+6. A profile that's written as README.md describes, and keeps the rules below, is never refused.
 
 ## Other rules
 - A row that no step lifts over what's in front takes the tallest step, and the rows behind it are still built and checked.
@@ -18,8 +19,10 @@
 - Railings are solid, so nobody sees through or under one.
 - The roof doesn't limit a row whose eyes are in front of its edge.
 - A railing on the ground has to be behind the touchline, and no further back than the stand's front.
-- Each row has to be deeper than `eye_from_back`.
+- A railing has either a `distance` or a `row` that the stand has, and never both. Its name is one line of printable text that isn't blank.
+- There has to be a row, and a height in each of `steps` and `front_steps`.
+- Each row has to be deeper than `eye_from_back`, and `front` and `eye_height` can't be 0.
 - No length is negative, so the stand can't start below the pitch, and the roof can't reach past the touchline.
 - To keep the arithmetic exact, no length may pass 1,000 km. Nor may the stand's back edge, or the tallest step times the number of rows.
-- A profile with an unknown or repeated name, or a fraction of a millimetre, is refused.
+- A profile with an unknown or repeated name is refused. So is a number with a point or an exponent, even `90.0`.
 - Where several rows share a character in the drawing, it shows as blocked if any of them is.

@@ -37,4 +37,18 @@ pub data HighBall { into_pitch: Length, height: Length }
 pub Profile is Json
 
 // An unknown name is refused, or a misspelled "roof" would leave every row looking clear.
-pub fn parse(source: [u8]) -> Profile { json.decode_strict<Profile>(source) }
+pub fn parse(source: [u8]) -> Profile {
+  // Any JSON that stands for a profile is read as that profile, and nothing else is accepted.
+  claim every given: Profile {
+    if stands_for(source, given) { succeeds and result == given }
+  }
+
+  claim if succeeds { stands_for(source, result) }
+
+  json.decode_strict<Profile>(source)
+}
+
+spec fn stands_for(source: [u8], given: Profile) -> Bool {
+  text = json.unmarked(source)  // A byte-order mark is skipped.
+  is_utf8(text) and json.means_strictly(text, given)
+}

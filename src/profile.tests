@@ -25,7 +25,7 @@ test "a misspelled or repeated roof isn't skipped" {
 }
 
 test "a length is a whole number in range, and is never rounded" {
-  wrong = each("90.5", "-1", "1000000001", "99999999999999999999", `"90"`)
+  wrong = each("90.5", "90.0", "9e1", "-1", "1000000001", "99999999999999999999", `"90"`)
   expect club_with(`: 90,`, ": {wrong},") fails json.Error { path: "clearance", .. }
 }
 
@@ -40,4 +40,39 @@ test "there has to be a row and a step" {
 test "a railing's name can't disturb the report" {
   name = each("", " ", `a\nb`, `a\tb`, `\u001b[2J`)
   expect club_with("hoarding", name) fails json.Error { path: "railings[0].name", .. }
+}
+
+test "a name may have spaces, punctuation and any alphabet" {
+  name = each("x", "rail no. 2 (east)", "Geländer", "围栏")
+  expect club_with("hoarding", name).railings[0].name == name
+}
+
+// The claims take each range from Profile's own types, so they wouldn't notice one that's wrong.
+// In `blank`, N marks the place of the length in the example's `text`.
+table Field      | text: Str         | blank: Str       | least: Int {
+  front          | `"front": 5000`   | `"front": N`     | 1
+  row_depth      | "1200, 800"       | "N, 800"         | 1
+  eye_height     | `_height": 1200`  | `_height": N`    | 1
+  eye_from_back  | `_back": 150`     | `_back": N`      | 0
+  clearance      | `"clearance": 90` | `"clearance": N` | 0
+  front_step     | "600]"            | "N]"             | 0
+  step           | "550]"            | "N]"             | 0
+  fence_distance | "3500"            | "N"              | 1
+  fence_height   | "900"             | "N"              | 0
+  roof_distance  | "4500"            | "N"              | 0
+  roof_height    | "6500"            | "N"              | 0
+  ball_distance  | "34000"           | "N"              | 0
+  ball_height    | "15000"           | "N"              | 0
+}
+
+fn club_with_length(field: Field, length: Int) -> Profile {
+  club_with(field.text, field.blank.replace("N", "{length}"))
+}
+
+test "each length is read from its least value up to 1,000 km, and no further" {
+  field = each(Field.all)
+  expect club_with_length(field, field.least) succeeds
+  expect club_with_length(field, 1_000_000_000) succeeds
+  expect club_with_length(field, field.least - 1) fails json.Error { .. }
+  expect club_with_length(field, 1_000_000_001) fails json.Error { .. }
 }

@@ -1,4 +1,5 @@
 // Everything about a stand that's known before its heights are chosen.
+import ./fit { fits_together, railing_fits, rows_fit }
 import ./geometry { Length, Point, PositiveLength, max_length }
 import ./profile { Name, Profile, Steps }
 
@@ -61,6 +62,10 @@ pub fn Misfit.message(self) -> Text {
 }
 
 pub fn Site.new(given: Profile) -> Site {
+  // A profile is accepted exactly when it keeps the rules.
+  claim succeeds == fits_together(given)
+  claim never panics
+
   // Every measurement is the one that the club gave.
   claim if succeeds {
     has_given_rows(result.rows, given)
@@ -121,6 +126,7 @@ pub spec fn is_as_given(railing: Railing, given: profile.Railing) -> Bool {
 }
 
 fn lay_out_rows(given: Profile) -> List<Row> {
+  claim succeeds == rows_fit(given)
   claim if succeeds {
     result.size == given.row_depths.size and has_given_rows(result, given) and are_in_order(result)
   }
@@ -128,6 +134,8 @@ fn lay_out_rows(given: Profile) -> List<Row> {
   var rows = List<Row>()
   var front: PositiveLength = given.front
   for at, depth in given.row_depths {
+    invariant front == given.front + given.row_depths[..at].sum()
+
     if depth <= given.eye_from_back { fail Misfit.eye_outside_row(at + 1) }
     back = PositiveLength.of(front + depth) else fail Misfit.too_deep
     rows.push(Row { front, eye: back - given.eye_from_back, back })
@@ -139,6 +147,7 @@ fn lay_out_rows(given: Profile) -> List<Row> {
 
 fn place_railing(given: profile.Railing, rows: [Row]) -> Railing {
   require rows.size > 0
+  claim succeeds == railing_fits(given, rows[0].front, rows.size)
   claim if succeeds { is_placed(result, rows) and is_as_given(result, given) }
 
   name = given.name

@@ -1,0 +1,30 @@
+// Which profiles have measurements that fit together, as NOTES.md puts it. Only claims use these
+// definitions, and they call none of the code that they judge.
+import ./profile { Profile, Railing }
+
+// 1,000 km. It's written out here so that a change to the code's own limit breaks a proof.
+const longest = 1_000_000_000
+
+pub spec fn rows_fit(given: Profile) -> Bool {
+  (every depth in given.row_depths { depth > given.eye_from_back })
+    and given.front + given.row_depths.sum() <= longest
+}
+
+spec fn steps_fit(given: Profile) -> Bool {
+  (every step in given.front_steps { step * given.row_depths.size <= longest })
+    and every step in given.steps { step * given.row_depths.size <= longest }
+}
+
+pub spec fn railing_fits(railing: Railing, front: Int, row_count: Int) -> Bool {
+  match (railing.distance, railing.row) {
+    (some(distance), none) => 0 < distance <= front
+    (none, some(number)) => 1 <= number <= row_count
+    else => false
+  }
+}
+
+pub spec fn fits_together(given: Profile) -> Bool {
+  rows_fit(given) and steps_fit(given) and every railing in given.railings {
+    railing_fits(railing, given.front, given.row_depths.size)
+  }
+}
