@@ -9,19 +9,43 @@ import ./visibility { top_of }
 pub fn lowest_floors(site: Site) -> List<Length> {
   claim result.size == site.rows.size and uses_available_steps(site, result)
   claim every row in 0..result.size { takes_lowest_step(site, result, row) }
+  claim every row in 0..result.size { takes_tallest_step_if_short(site, result, row) }
 
   var floors = List<Length>()
   for row in 0..site.rows.size {
     invariant floors.size == row
       and floor_before(floors, row) * site.rows.size <= row * geometry.max_length
     invariant every done in 0..row { takes_lowest_step(site, floors, done) }
+    invariant every done in 0..row { takes_tallest_step_if_short(site, floors, done) }
 
-    previous = floors.last() else 0
-    rise = lowest_eye(site, floors) - site.eye_height - previous
-    floors.push(previous + choose_step(site.steps_to(row), rise))
+    spec ahead = floors
+    floors.push(next_floor(site, floors))
+
+    // Adding a row changes nothing in front of it. Saying so makes the proof far quicker.
+    prove floors[..row] == ahead and every done in 0..row { floors[..done] == ahead[..done] }
   }
 
   floors
+}
+
+// The height of the floor of the row behind `floors`.
+fn next_floor(site: Site, floors: [Length]) -> Int {
+  require floors.size < site.rows.size
+
+  spec below = floor_before(floors, floors.size)
+  spec steps = available_steps(site, floors.size)
+  claim steps.any(step => result == below + step)
+  claim every step in steps {
+    if is_high_enough(site, floors, below + step + site.eye_height) {
+      result <= below + step and is_high_enough(site, floors, result + site.eye_height)
+    } else {
+      below + step <= result
+    }
+  }
+
+  previous = floors.last() else 0
+  rise = lowest_eye(site, floors) - site.eye_height - previous
+  previous + choose_step(site.steps_to(floors.size), rise)
 }
 
 // The lowest eye from which the row behind `floors` sees the touchline over everything in front.
@@ -65,16 +89,20 @@ pub spec fn floor_before(floors: [Length], row: Int) -> Int {
   if row == 0 { 0 } else { floors[row - 1] }
 }
 
+pub spec fn available_steps(site: Site, row: Int) -> [Length] {
+  if row == 0 { site.front_steps } else { site.steps }
+}
+
 pub spec fn uses_available_steps(site: Site, floors: [Length]) -> Bool {
   every row in 0..floors.size {
-    (if row == 0 { site.front_steps } else { site.steps }).any(
-      step => floors[row] == floor_before(floors, row) + step
-    )
+    available_steps(site, row).any(step => floors[row] == floor_before(floors, row) + step)
   }
 }
 
 // An eye at this height in the row behind `floors` sees the touchline over everything in front.
 pub spec fn is_high_enough(site: Site, floors: [Length], eye: Int) -> Bool {
+  opaque
+
   require floors.size < site.rows.size
 
   row = floors.size
@@ -83,7 +111,7 @@ pub spec fn is_high_enough(site: Site, floors: [Length], eye: Int) -> Bool {
     eye * site.rows[ahead].eye >= (floors[ahead] + site.eye_height + site.clearance) * distance
   })
     and every railing in site.railings {
-      if railing.is_in_front_of(row) {
+      if railing.row is none or (railing.row is some(own) and own < row) {
         eye * railing.distance >= top_of(railing, floors) * distance
       }
     }
@@ -94,10 +122,19 @@ pub spec fn is_high_enough(site: Site, floors: [Length], eye: Int) -> Bool {
 pub spec fn takes_lowest_step(site: Site, floors: [Length], row: Int) -> Bool {
   require 0 <= row < floors.size <= site.rows.size
 
-  every step in site.steps_to(row) {
+  every step in available_steps(site, row) {
     if is_high_enough(site, floors[..row], floor_before(floors, row) + step + site.eye_height) {
       floors[row] <= floor_before(floors, row) + step
         and is_high_enough(site, floors[..row], floors[row] + site.eye_height)
     }
+  }
+}
+
+// If this row isn't high enough, then no available step would have made it any higher.
+pub spec fn takes_tallest_step_if_short(site: Site, floors: [Length], row: Int) -> Bool {
+  require 0 <= row < floors.size <= site.rows.size
+
+  if not is_high_enough(site, floors[..row], floors[row] + site.eye_height) {
+    every step in available_steps(site, row) { floor_before(floors, row) + step <= floors[row] }
   }
 }

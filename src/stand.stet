@@ -1,5 +1,7 @@
 // A finished stand: its heights, and what each of its rows can see.
-import ./design { lowest_floors }
+import ./design {
+  lowest_floors, takes_lowest_step, takes_tallest_step_if_short, uses_available_steps,
+}
 import ./geometry { Length }
 import ./site { Site }
 import ./view { View, view_from }
@@ -11,6 +13,9 @@ pub type Stand {
   pub readonly views: List<View>,
 }
   claim @floors.size == @site.rows.size and @views.size == @site.rows.size
+  claim uses_available_steps(@site, @floors)
+  claim every row in 0..@floors.size { takes_lowest_step(@site, @floors, row) }
+  claim every row in 0..@floors.size { takes_tallest_step_if_short(@site, @floors, row) }
   claim every row, seen in @views { seen.is_clear() == has_clear_view(@site, @floors, row) }
 
 pub fn Stand.lowest(site: Site) -> Stand {
