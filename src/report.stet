@@ -35,16 +35,15 @@ fn cell(stand: Stand, row: Int, column: Column) -> Text {
     (result == "clear") == visibility.has_clear_view(stand.site, stand.floors, row)
   }
 
-  seen = stand.views[row]
   match column {
     :row => "{row + 1}"
     :step => "{stand.step_to(row)}"
     :floor => "{stand.floors[row]}"
-    :touchline_limit => limit_name(stand, seen.touchline.tightest())
-    :touchline_spare => limit_spare(seen.touchline.tightest())
-    :high_ball_limit => limit_name(stand, seen.high_ball_limit())
-    :high_ball_spare => limit_spare(seen.high_ball_limit())
-    :verdict => if seen.is_clear() { "clear" } else { "BLOCKED" }
+    :touchline_limit => limit_name(stand, stand.touchline_limit(row))
+    :touchline_spare => limit_spare(stand.touchline_limit(row))
+    :high_ball_limit => limit_name(stand, stand.high_ball_limit(row))
+    :high_ball_spare => limit_spare(stand.high_ball_limit(row))
+    :verdict => if stand.views[row].is_clear() { "clear" } else { "BLOCKED" }
   }
 }
 

@@ -2,9 +2,10 @@
 import ./design {
   lowest_floors, takes_lowest_step, takes_tallest_step_if_short, uses_available_steps,
 }
-import ./geometry { Length }
+import ./geometry { Length, Point, touchline }
+import ./room { Line }
 import ./site { Site }
-import ./view { View, view_from }
+import ./view { Limit, View, view_from }
 import ./visibility { has_clear_view }
 
 pub type Stand {
@@ -17,6 +18,18 @@ pub type Stand {
   claim every row in 0..@floors.size { takes_lowest_step(@site, @floors, row) }
   claim every row in 0..@floors.size { takes_tallest_step_if_short(@site, @floors, row) }
   claim every row, seen in @views { seen.is_clear() == has_clear_view(@site, @floors, row) }
+  claim every row, seen in @views {
+    Line { site: @site, floors: @floors, row, target: touchline }.is_described_by(seen.touchline)
+      and Line { site: @site, floors: @floors, row, target: @site.high_ball }.is_described_by(
+        seen.high_ball
+      )
+  }
+
+pub spec fn Stand.line(self, row: Int, target: Point) -> Line {
+  require 0 <= row < @floors.size, target.distance <= 0
+
+  Line { site: @site, floors: @floors, row, target }
+}
 
 pub fn Stand.lowest(site: Site) -> Stand {
   claim result.site == site and result.floors == lowest_floors(site)
@@ -42,4 +55,35 @@ pub fn Stand.first_blocked_row(self) -> Size? {
 
 pub fn Stand.step_to(self, row: Int) -> Int {
   if row == 0 { @floors[0] } else { @floors[row] - @floors[row - 1] }
+}
+
+pub fn Stand.touchline_limit(self, row: Int) -> Limit? {
+  require 0 <= row < @views.size
+  claim @line(row, touchline).is_tightest(result)
+
+  @views[row].touchline.tightest()
+}
+
+// A clear line to the high ball often passes closest to the heads in front, but it's the roof that
+// would hide a higher ball.
+pub fn Stand.high_ball_limit(self, row: Int) -> Limit? {
+  require 0 <= row < @views.size
+  claim @line(row, @site.high_ball).is_high_ball_limit(result)
+
+  sight = @views[row].high_ball
+  if sight.is_clear() { sight.roof } else { sight.tightest() }
+}
+
+// Nobody has less room than they're told: wherever either line passes, the gap is at least one of
+// the row's two spares.
+pub proof fn no_room_is_overstated(stand: Stand, row: Int, obstacle: view.Obstacle) {
+  require 0 <= row < stand.floors.size
+  claim stand.line(row, touchline).allows_for(obstacle, stand.touchline_limit(row))
+  claim stand.line(row, stand.site.high_ball).allows_for(obstacle, stand.touchline_limit(row))
+    or stand.line(row, stand.site.high_ball).allows_for(obstacle, stand.high_ball_limit(row))
+
+  low = stand.line(row, touchline)
+  if low.passes(obstacle) and obstacle is not :roof {
+    room.high_ball_has_more_room(low, stand.line(row, stand.site.high_ball), obstacle)
+  }
 }

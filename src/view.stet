@@ -1,5 +1,6 @@
 // Checks what one row of a finished stand can see, however its heights were chosen.
 import ./geometry { Length, Point, SightLine, touchline }
+import ./room { Line }
 import ./site { Site }
 import ./visibility { clears_railings, clears_rows, has_clear_view, hits_roof, sees }
 
@@ -25,15 +26,11 @@ pub fn Sight.limits(self) -> List<Limit> { [@heads, @railing, @roof].filter_map(
 
 pub fn Sight.tightest(self) -> Limit? { @limits().min_by(limit => limit.spare) }
 
-// A clear line to the high ball often passes closest to the heads in front, but it's the roof that
-// would hide a higher ball.
-pub fn View.high_ball_limit(self) -> Limit? {
-  if @high_ball.is_clear() { @high_ball.roof } else { @high_ball.tightest() }
-}
-
 pub fn view_from(site: Site, floors: [Length], row: Int) -> View {
   require 0 <= row < floors.size, floors.size == site.rows.size
   claim result.is_clear() == has_clear_view(site, floors, row)
+  claim Line { site, floors, row, target: touchline }.is_described_by(result.touchline)
+  claim Line { site, floors, row, target: site.high_ball }.is_described_by(result.high_ball)
 
   // However the line is worked out, nobody whose eyes are behind the roof edge and above it sees a
   // ball that's above it too.
@@ -60,12 +57,32 @@ fn look_at(site: Site, floors: [Length], row: Int, target: Point) -> Sight {
   claim blocks(result.heads) == not clears_rows(site, floors, row, target)
   claim blocks(result.railing) == not clears_railings(site, floors, row, target)
   claim blocks(result.roof) == hits_roof(site, floors, row, target)
+  claim Line { site, floors, row, target }.is_described_by(result)
 
   line = SightLine { eye: site.eye(floors, row), target }
+  proof measures_real_gaps(Line { site, floors, row, target }, line)
   Sight {
     heads: tightest_row(site, floors, row, line),
     railing: tightest_railing(site, floors, line),
     roof: roof_limit(site, line),
+  }
+}
+
+// The code's way of measuring gives each obstacle's real gap.
+proof fn measures_real_gaps(real: Line, line: SightLine) {
+  require line.eye == real.site.eye(real.floors, real.row), line.target == real.target
+  claim every ahead in 0..real.row {
+    line.room_over(real.site.over_heads(real.floors, ahead)) == real.spare(:heads(ahead))
+  }
+
+  claim every at, railing in real.site.railings {
+    if real.passes(:railing(at)) {
+      line.room_over(railing.top(real.floors)) == real.spare(:railing(at))
+    }
+  }
+
+  claim if real.site.roof is some(edge) and real.passes(:roof) {
+    line.room_under(edge) == real.spare(:roof)
   }
 }
 

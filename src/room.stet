@@ -1,0 +1,105 @@
+// How much room a line really has at each obstacle, and which obstacle is the tightest. Only claims
+// use these definitions, and they call none of the code that they judge.
+import ./geometry { Length, Point, touchline }
+import ./site { Site }
+import ./view { Limit, Obstacle, Sight }
+import ./visibility { above, sees, top_of }
+
+// One row's line to the touchline or to the high ball.
+pub spec data Line { site: Site, floors: List<Length>, row: Int, target: Point }
+  where 0 <= row < floors.size and floors.size == site.rows.size and target.distance <= 0
+
+// The obstacle exists, and is between the eye and the pitch.
+pub spec fn Line.passes(self, obstacle: Obstacle) -> Bool {
+  eye = @site.rows[@row].eye
+  match obstacle {
+    :heads(ahead) => ahead < @row
+    :railing(at) => at < @site.railings.size and @site.railings[at].distance < eye
+    :roof => @site.roof is some(edge) and edge.distance <= eye
+  }
+}
+
+// The vertical gap beyond any required clearance, times the line's horizontal length.
+spec fn Line.scaled_gap(self, obstacle: Obstacle) -> Int {
+  require @passes(obstacle)
+
+  match obstacle {
+    :heads(ahead) =>
+      @above(@site.rows[ahead].eye, @floors[ahead] + @site.eye_height + @site.clearance)
+    :railing(at) => @above(@site.railings[at].distance, top_of(@site.railings[at], @floors))
+    :roof => if @site.roof is some(edge) { -@above(edge.distance, edge.height) } else { 0 }
+  }
+}
+
+spec fn Line.above(self, distance: Int, height: Int) -> Int {
+  above(@site, @floors, @row, @target, distance, height)
+}
+
+// The gap at this obstacle, in whole millimetres.
+pub spec fn Line.spare(self, obstacle: Obstacle) -> Int {
+  opaque
+
+  require @passes(obstacle)
+
+  // It's never more than the exact gap, and is less than a millimetre short of it.
+  claim result * @run() <= @scaled_gap(obstacle) < (result + 1) * @run()
+
+  @scaled_gap(obstacle).floor_div(@run())
+}
+
+spec fn Line.run(self) -> Int { @site.rows[@row].eye - @target.distance }
+
+// The limit names an obstacle that the line passes, and gives the gap there.
+pub spec fn Line.measures(self, limit: Limit) -> Bool {
+  @passes(limit.obstacle) and limit.spare == @spare(limit.obstacle)
+}
+
+// If the line passes this obstacle, there's a limit, and it promises no more room than there is.
+pub spec fn Line.allows_for(self, obstacle: Obstacle, limit: Limit?) -> Bool {
+  if @passes(obstacle) { limit is some(found) and found.spare <= @spare(obstacle) }
+}
+
+// The sight has the tightest limit of each kind.
+pub spec fn Line.is_described_by(self, sight: Sight) -> Bool {
+  (if sight.heads is some(limit) { limit.obstacle is :heads(_) and @measures(limit) })
+    and (if sight.railing is some(limit) { limit.obstacle is :railing(_) and @measures(limit) })
+    and (if sight.roof is some(limit) { limit.obstacle is :roof and @measures(limit) })
+    and (every ahead in 0..@row { @allows_for(:heads(ahead), sight.heads) })
+    and (every at in 0..@site.railings.size { @allows_for(:railing(at), sight.railing) })
+    and @allows_for(:roof, sight.roof)
+}
+
+// Nothing is closer to the line than `limit`, which is none only if the line passes nothing.
+pub spec fn Line.is_tightest(self, limit: Limit?) -> Bool {
+  (if limit is some(found) { @measures(found) })
+    and every obstacle: Obstacle { @allows_for(obstacle, limit) }
+}
+
+// While the line is clear, this is the roof edge, or none if the line doesn't pass it.
+pub spec fn Line.is_high_ball_limit(self, limit: Limit?) -> Bool {
+  if not sees(@site, @floors, @row, @target) { return @is_tightest(limit) }
+  if @passes(:roof) {
+    limit is some(found) and found.obstacle is :roof and @measures(found)
+  } else {
+    limit is none
+  }
+}
+
+// Behind the touchline, the line to a high ball is never below the line to the touchline.
+pub proof fn high_ball_has_more_room(low: Line, high: Line, obstacle: Obstacle) {
+  require low == Line { ..high, target: touchline }, low.passes(obstacle), obstacle is not :roof
+  claim high.passes(obstacle) and low.spare(obstacle) <= high.spare(obstacle)
+
+  (distance, top) = match obstacle {
+    :heads(ahead) =>
+      (low.site.rows[ahead].eye, low.floors[ahead] + low.site.eye_height + low.site.clearance)
+    :railing(at) => (low.site.railings[at].distance, top_of(low.site.railings[at], low.floors))
+    :roof => (0, 0)
+  }
+
+  prove 0 < distance < low.run()
+  prove low.above(distance, top + low.spare(obstacle)) >= 0
+  prove top + low.spare(obstacle) <= low.floors[low.row] + low.site.eye_height
+  prove high.above(distance, top + low.spare(obstacle)) >= 0
+  prove low.spare(obstacle) * high.run() <= high.scaled_gap(obstacle)
+}
