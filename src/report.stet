@@ -1,5 +1,6 @@
 // Puts a stand into words: a table of its rows, what blocks any of them, and a summary.
 import unicode
+import ./meaning { is_true_row, is_true_table }
 import ./stand { Stand }
 import ./view { Limit, Obstacle, Sight }
 import ./visibility
@@ -21,12 +22,22 @@ table Column      | title: Str        | align: unicode.Align {
 }
 
 fn row_table(stand: Stand) -> Text {
-  var lines: List<List<Text>> = [Column.all.map(column => "{column.title}")]
-  for row in 0..stand.views.size {
-    lines.push(Column.all.map(column => cell(stand, row, column)))
-  }
+  unicode.format_table(table_cells(stand), Column.all.map(column => column.align))
+}
 
-  unicode.format_table(lines, Column.all.map(column => column.align))
+fn table_cells(stand: Stand) -> List<List<Text>> {
+  claim is_true_table(stand, result)
+
+  var lines: List<List<Text>> = [Column.all.map(column => "{column.title}")]
+  for row in 0..stand.views.size { lines.push(row_cells(stand, row)) }
+  lines
+}
+
+fn row_cells(stand: Stand, row: Int) -> List<Text> {
+  require 0 <= row < stand.views.size
+  claim is_true_row(stand, row, result)
+
+  Column.all.map(column => cell(stand, row, column))
 }
 
 fn cell(stand: Stand, row: Int, column: Column) -> Text {
