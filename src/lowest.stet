@@ -3,7 +3,9 @@ import ./design {
   floor_before, is_high_enough, lowest_floors, takes_lowest_step, uses_available_steps,
 }
 import ./geometry { Length, Point, touchline }
+import ./meaning { clears, is_choice, no_choice_clears, no_clear_choice_is_lower }
 import ./site { Site }
+import ./stand { Stand }
 import ./visibility { above, clears_railings, clears_rows, has_clear_view, hits_roof, sees, top_of }
 
 // Take any other stand that's built from the available steps, and whose first `count` rows have a
@@ -15,6 +17,22 @@ pub proof fn no_clear_stand_is_lower(site: Site, other: [Length], count: Int) {
   claim every row in 0..count { lowest_floors(site)[row] <= other[row] }
 
   stays_clear_and_lower(site, lowest_floors(site), other, count)
+}
+
+// What the closing sentences say about other choices of steps is true of any Stand.
+pub proof fn no_choice_does_better(stand: Stand, count: Int) {
+  require 0 <= count <= stand.floors.size
+  claim if not clears(stand.site, stand.floors, count) { no_choice_clears(stand.site, count) }
+  claim if count == stand.floors.size { no_clear_choice_is_lower(stand.site, stand.floors) }
+
+  prove every other: List<Length> {
+    if is_choice(stand.site, other) and clears(stand.site, other, count) {
+      clears(stand.site, stand.floors, count)
+        and every row in 0..count { stand.floors[row] <= other[row] }
+    }
+  } by {
+    stays_clear_and_lower(stand.site, stand.floors, other, count)
+  }
 }
 
 proof fn stays_clear_and_lower(site: Site, floors: [Length], other: [Length], count: Int) {

@@ -1,7 +1,7 @@
 // When the report's words and numbers are true of a stand. Only claims use these definitions, and
 // they call none of the code that they judge.
-import ./design { floor_before }
-import ./geometry { touchline }
+import ./design { floor_before, uses_available_steps }
+import ./geometry { Length, touchline }
 import ./site { Site }
 import ./stand { Stand }
 import ./view { Limit, Obstacle }
@@ -45,5 +45,54 @@ spec fn names(site: Site, obstacle: Obstacle, name: Str) -> Bool {
     :heads(row) => name == "heads in row {row + 1}"
     :railing(at) => at < site.railings.size and name == site.railings[at].name
     :roof => name == "roof edge"
+  }
+}
+
+pub spec fn is_true_summary(stand: Stand, text: Str) -> Bool {
+  opaque
+
+  site = stand.site
+  rows = site.rows.size
+  height = "The back row's floor is {stand.floors[rows - 1]} mm above the pitch.\n"
+  if clears(site, stand.floors, rows) {
+    return text == height + "Every row is clear, and these steps make no lower stand that is.\n"
+      and no_clear_choice_is_lower(site, stand.floors)
+  }
+
+  blocked = range_list(0, rows).count(row => not has_clear_view(site, stand.floors, row))
+  any count in 1..=rows {
+    hopeless = if count == 1 { "row 1" } else { "all of rows 1 to {count}" }
+    text
+        == height
+          + "Blocked rows: {blocked} of {rows}. No choice of these steps clears {hopeless}.\n"
+      and no_choice_clears(site, count)
+      and clears(site, stand.floors, count - 1)
+  }
+}
+
+// The first `count` rows all have a clear view.
+pub spec fn clears(site: Site, floors: [Length], count: Int) -> Bool {
+  require count <= floors.size, floors.size == site.rows.size
+
+  every row in 0..count { has_clear_view(site, floors, row) }
+}
+
+pub spec fn is_choice(site: Site, floors: [Length]) -> Bool {
+  floors.size == site.rows.size and uses_available_steps(site, floors)
+}
+
+pub spec fn no_choice_clears(site: Site, count: Int) -> Bool {
+  require count <= site.rows.size
+
+  every other: List<Length> { not (is_choice(site, other) and clears(site, other, count)) }
+}
+
+pub spec fn no_clear_choice_is_lower(site: Site, floors: [Length]) -> Bool {
+  require floors.size == site.rows.size
+
+  every other: List<Length> {
+    if is_choice(site, other) and clears(site, other, other.size) {
+      every row in 0..floors.size { floors[row] <= other[row] }
+    }
   }
 }

@@ -1,6 +1,7 @@
 // Puts a stand into words: a table of its rows, what blocks any of them, and a summary.
 import unicode
-import ./meaning { is_true_row, is_true_table }
+import ./lowest { no_choice_does_better }
+import ./meaning { is_true_row, is_true_summary, is_true_table }
 import ./stand { Stand }
 import ./view { Limit, Obstacle, Sight }
 import ./visibility
@@ -100,14 +101,17 @@ fn blockages_of(stand: Stand, sight: Sight, subject: Str) -> Text {
   text
 }
 
-// What this says about other choices of steps is proved in lowest.stet.
 fn summary(stand: Stand) -> Text {
+  claim is_true_summary(stand, result)
+
   rows = stand.floors.size
+  proof no_choice_does_better(stand, rows)
   height = "The back row's floor is {stand.floors[rows - 1]} mm above the pitch.\n"
   first_blocked = stand.first_blocked_row()
     else return "{height}Every row is clear, and these steps make no lower stand that is.\n"
 
-  blocked = stand.views.count(seen => not seen.is_clear())
+  proof no_choice_does_better(stand, first_blocked + 1)
+  blocked = stand.blocked_count()
   hopeless = if first_blocked == 0 { "row 1" } else { "all of rows 1 to {first_blocked + 1}" }
   "{height}Blocked rows: {blocked} of {rows}. No choice of these steps clears {hopeless}.\n"
 }

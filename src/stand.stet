@@ -49,8 +49,17 @@ pub fn Stand.is_clear(self) -> Bool {
 pub fn Stand.first_blocked_row(self) -> Size? {
   claim (result is none) == @is_clear()
   claim if result is some(row) { not has_clear_view(@site, @floors, row) }
+  claim if result is some(row) {
+    every ahead in 0..row { has_clear_view(@site, @floors, ahead) }
+  }
 
   @views.find_where(seen => not seen.is_clear())
+}
+
+pub fn Stand.blocked_count(self) -> Size {
+  claim result == range_list(0, @floors.size).count(row => not has_clear_view(@site, @floors, row))
+
+  @views.count(seen => not seen.is_clear())
 }
 
 pub fn Stand.step_to(self, row: Int) -> Int {
