@@ -7,6 +7,8 @@ import io
 import json
 import system
 import ./drawing
+import ./lowest { no_choice_does_better }
+import ./meaning { clears, no_choice_clears }
 import ./profile
 import ./report
 import ./site { Misfit, Site }
@@ -20,6 +22,10 @@ data Options {
 Options is cli.Cli { profile as "PROFILE" }
 
 fn read_site(file: cli.FileOrDash) -> Site {
+  claim if succeeds {
+    any io.Reader.read_all(_, _) returned source { result == Site(profile.parse(source)) }
+  }
+
   reader = io.reader_or_stdin(file.path())
   Site(profile.parse(reader.read_all()))
 }
@@ -28,7 +34,44 @@ fn report_error(exit_code: u8, message: Str) -> u8 {
   io.report(exit_code, "sightline: {system.unquoted_line(message)}")
 }
 
+// Returns the exit code.
+fn print_lowest_stand(given: Site) -> u8 {
+  spec stand = Stand.lowest(given)
+
+  // Unless the output was lost, it's this site's section and report.
+  claim result == 0 or result == 1 or result == 3
+  claim (result == 3) == (io.with_stdout failed _)
+  claim if result != 3 {
+    io.printed() == "{drawing.draw(stand)}\n{report.describe(stand)}".bytes
+  }
+
+  // 0 means that every row of the printed stand is clear, and 1 that no stand would be.
+  claim if result == 0 { clears(given, stand.floors, given.rows.size) }
+  claim if result == 1 { no_choice_clears(given, given.rows.size) }
+
+  lowest = Stand.lowest(given)
+  io.with_stdout(add => add("{drawing.draw(lowest)}\n{report.describe(lowest)}")) catch e {
+    return report_error(3, "the output is incomplete: {e}")
+  }
+
+  proof no_choice_does_better(lowest, given.rows.size)
+  if lowest.is_clear() { 0 } else { 1 }
+}
+
 fn main() -> u8 {
+  claim if read_site failed _ { result == 2 }
+
+  // The profile that was read decides all that's printed, and the exit code.
+  claim before print_lowest_stand(printed) {
+    any read_site(_) returned given { printed == given }
+  }
+
+  claim after read_site(_) returned _ { print_lowest_stand called }
+  claim every print_lowest_stand(_) returned exit_code { result == exit_code }
+
+  claim print_lowest_stand.calls.size <= 1
+  claim never uses Stdout except [print_lowest_stand, cli.read, cli.report]
+
   options = cli.read<Options>("sightline") catch e { return cli.report(e) }
   given = read_site(options.profile) catch e {
     return match e {
@@ -38,10 +81,5 @@ fn main() -> u8 {
     }
   }
 
-  lowest = Stand.lowest(given)
-  io.with_stdout(add => add("{drawing.draw(lowest)}\n{report.describe(lowest)}")) catch e {
-    return report_error(3, "the output is incomplete: {e}")
-  }
-
-  if lowest.is_clear() { 0 } else { 1 }
+  print_lowest_stand(given)
 }

@@ -7,6 +7,8 @@ import ./view { Limit, Obstacle, Sight }
 import ./visibility
 
 pub fn describe(stand: Stand) -> Text {
+  claim result.starts_with(row_table(stand)) and result.ends_with(summary(stand))
+
   sections: List<Text> = [row_table(stand), blockages(stand), summary(stand)]
   sections.filter(section => not section.is_empty()).join("\n")
 }
@@ -23,6 +25,8 @@ table Column      | title: Str        | align: unicode.Align {
 }
 
 fn row_table(stand: Stand) -> Text {
+  claim result == unicode.format_table(table_cells(stand), Column.all.map(column => column.align))
+
   unicode.format_table(table_cells(stand), Column.all.map(column => column.align))
 }
 

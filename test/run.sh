@@ -44,6 +44,13 @@ expect_exit 1 "$PROGRAM" huge.json
 expect_text out 'Blocked rows: 7752 of 10000. No choice of these steps clears all of rows 1 to 2249.'
 test "$(grep -c '  clear$' out)" = 2248
 
+# A lost report mustn't pass for a verdict, whether it's short or too long for the output's buffer.
+# Here standard output is open only for reading, so every write fails.
+for file in clear.json blocked.json huge.json; do
+  expect_exit 3 sh -c '"$PROGRAM" "$1" 1< /dev/null' sh "$file"
+  expect_text err 'sightline: the output is incomplete'
+done
+
 expect_exit 2 "$PROGRAM" missing
 expect_text err 'no such file or folder'
 
