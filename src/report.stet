@@ -8,6 +8,7 @@ import ./visibility
 
 pub fn describe(stand: Stand) -> Text {
   claim result.starts_with(row_table(stand)) and result.ends_with(summary(stand))
+  claim never panics
 
   sections: List<Text> = [row_table(stand), blockages(stand), summary(stand)]
   sections.filter(section => not section.is_empty()).join("\n")
