@@ -1,6 +1,7 @@
 // Profiles that several modules' tests share.
+import random
 import ./geometry { Length, PositiveLength }
-import ./profile { HighBall, Profile, Railing }
+import ./profile { HighBall, Profile, Railing, RoofEdge }
 
 // Three open rows, with eyes 5, 6 and 7 m from the touchline, for sums that can be done by hand.
 pub fn terrace() -> Profile {
@@ -21,4 +22,49 @@ pub fn fence(distance: PositiveLength, height: Length) -> Railing {
 
 pub fn rail(row: Int, height: Length) -> Railing {
   Railing { name: "rail", height, distance: none, row }
+}
+
+// A drawn length is a number of units, plus less than `spread` mm. Where the spread is small, lines
+// often touch an obstacle or only just miss it. Fifty of the largest unit make 1,000 km.
+pub table Scale  | unit: Int  | spread: Int {
+  tiny           | 1          | 1
+  lifelike       | 250        | 250
+  vast           | 20_000_000 | 20_000_000
+  vast_near_ties | 20_000_000 | 2
+}
+
+fn Scale.draw(self, edit rng: random.Rng, least: Int, below: Int) -> Length {
+  (least + rng.below(below - least)) * @unit + rng.below(@spread)
+}
+
+// One to six rows, up to four railings of either kind, and sometimes no roof. It keeps every rule.
+pub fn varied_profile(edit rng: random.Rng, scale: Scale) -> Profile {
+  rows = 1 + rng.below(6)
+  front = scale.draw(edit rng, 10, 20)
+  railings = List.filled_by(rng.below(5), at => {
+    railing = match rng.below(5) {
+      0 => fence(front, scale.draw(edit rng, 0, 6))
+      1 | 2 => fence(scale.draw(edit rng, 4, 10), scale.draw(edit rng, 0, 4))
+      else => rail(1 + rng.below(rows), scale.draw(edit rng, 0, 5))
+    }
+
+    Railing { ..railing, name: "{railing.name} {at + 1}" }
+  })
+
+  roof = RoofEdge { distance: scale.draw(edit rng, 0, 45), height: scale.draw(edit rng, 3, 50) }
+  Profile {
+    front,
+    row_depths: List.filled_by(rows, _ => scale.draw(edit rng, 2, 5)),
+    eye_height: scale.draw(edit rng, 4, 8),
+    eye_from_back: scale.draw(edit rng, 0, 2),
+    clearance: scale.draw(edit rng, 0, 2),
+    front_steps: List.filled_by(1 + rng.below(2), _ => scale.draw(edit rng, 0, 5)),
+    steps: List.filled_by(1 + rng.below(3), _ => scale.draw(edit rng, 0, 8)),
+    railings,
+    roof: if rng.below(3) > 0 { roof } else { none },
+    high_ball: HighBall {
+      into_pitch: scale.draw(edit rng, 0, 50),
+      height: scale.draw(edit rng, 0, 50),
+    },
+  }
 }

@@ -1,0 +1,60 @@
+// A slow, plain model of the rules. It works straight from the profile, and shares neither code nor
+// definitions with the program or its proofs.
+import ./geometry { Length }
+import ./profile { Profile }
+
+// Compares two slopes as they're seen from the eye. It's positive if `thing` appears above
+// `target`.
+fn appears_above(eye: (Int, Int), thing: (Int, Int), target: (Int, Int)) -> Int {
+  (thing.1 - eye.1) * (eye.0 - target.0) - (target.1 - eye.1) * (eye.0 - thing.0)
+}
+
+fn model_eye(given: Profile, floors: [Length], row: Int) -> (Int, Int) {
+  (
+    given.front + given.row_depths[..row + 1].sum() - given.eye_from_back,
+    floors[row] + given.eye_height,
+  )
+}
+
+pub fn model_is_clear(given: Profile, floors: [Length], row: Int) -> Bool {
+  eye = model_eye(given, floors, row)
+  var tops = List<(Int, Int)>()
+  for ahead in 0..row {
+    (distance, height) = model_eye(given, floors, ahead)
+    tops.push((distance, height + given.clearance))
+  }
+
+  for railing in given.railings {
+    if railing.distance is some(distance) { tops.push((distance, railing.height)) }
+    if railing.row is some(number) and number <= row + 1 {
+      tops.push(
+        (given.front + given.row_depths[..number - 1].sum(), floors[number - 1] + railing.height)
+      )
+    }
+  }
+
+  targets: List<(Int, Int)> = [(0, 0), (-given.high_ball.into_pitch, given.high_ball.height)]
+  for target in targets {
+    if tops.any(top => appears_above(eye, top, target) > 0) { return false }
+    if given.roof is some(edge) and edge.distance <= eye.0 {
+      if appears_above(eye, (edge.distance, edge.height), target) < 0 { return false }
+    }
+  }
+
+  true
+}
+
+pub fn every_stand(given: Profile) -> List<List<Length>> {
+  var stands = List<List<Length>>()
+  for step in given.front_steps { stands.push([step]) }
+  for row in 1..given.row_depths.size {
+    var longer = List<List<Length>>()
+    for floors in stands {
+      for step in given.steps { longer.push(floors + [floors[row - 1] + step]) }
+    }
+
+    stands = longer
+  }
+
+  stands
+}
