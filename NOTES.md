@@ -25,4 +25,5 @@
 - No length is negative, so the stand can't start below the pitch, and the roof can't reach past the touchline.
 - To keep the arithmetic exact, no length may pass 1,000 km. Nor may the stand's back edge, or the tallest step times the number of rows.
 - A profile with an unknown or repeated name is refused. So is a number with a point or an exponent, even `90.0`.
+- If two limits have the same whole millimetres to spare, heads are named before a railing, and a railing before the roof. Of two rows it's the nearer, and of two railings the one that's listed later.
 - Where several rows share a character in the drawing, it shows as blocked if any of them is.

@@ -1,5 +1,9 @@
 // These tests run the real main on a simulated machine.
+import random
 import server/scenarios { CommandResult, run_command, start_command }
+import ./model_report { model_report, most_clear_rows }
+import ./profile { Profile }
+import ./samples { Scale, varied_profile }
 
 const club: Str = embed "../examples/club.json"
 const club_report: Str = embed "../examples/club.txt"
@@ -23,6 +27,32 @@ test "a blocked stand is still printed, and exits with 1" with scenarios {
   with_tool(() => {
     result = run_command("-", input: club.replace("6500", "5500"))
     expect result.exit_code == 1 and result.stdout.contains("above the roof edge")
+  })
+}
+
+fn with_single_spaces(text: Str) -> Text {
+  text.lines().map(line => "{line.words().list().join(" ")}\n").join("")
+}
+
+fn expect_model_output(given: Profile) {
+  result = run_command("-", input: json.encode(given))
+  (picture, _) = result.stdout.cut('^')
+  (_, some(words)) = result.stdout.cut_text(" mm tall.\n\n") else panic("no key in {result.stdout}")
+  expect with_single_spaces(words) == model_report(given)
+
+  most_clear = most_clear_rows(given)
+  is_solvable = most_clear == given.row_depths.size
+  expect result.exit_code == (if is_solvable { 0 } else { 1 }) and result.stderr == ""
+  expect picture.contains("X") == not is_solvable
+  expect result.stdout.contains("sight lines of row {min(most_clear + 1, given.row_depths.size)}\n")
+}
+
+test "the report and the exit code agree with a plain model" (seed: u64) with scenarios {
+  with_tool(() => {
+    var rng = random.new(seed)
+    for scale in Scale.all {
+      for _ in 0..5 { expect_model_output(varied_profile(edit rng, scale)) }
+    }
   })
 }
 

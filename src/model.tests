@@ -9,7 +9,7 @@ fn appears_above(eye: (Int, Int), thing: (Int, Int), target: (Int, Int)) -> Int 
   (thing.1 - eye.1) * (eye.0 - target.0) - (target.1 - eye.1) * (eye.0 - thing.0)
 }
 
-fn model_eye(given: Profile, floors: [Length], row: Int) -> (Int, Int) {
+pub fn model_eye(given: Profile, floors: [Length], row: Int) -> (Int, Int) {
   (
     given.front + given.row_depths[..row + 1].sum() - given.eye_from_back,
     floors[row] + given.eye_height,

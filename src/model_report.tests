@@ -1,0 +1,119 @@
+// What the tool should say about a profile, worked out from README.md and NOTES.md. It shares
+// neither code nor definitions with the program or its proofs.
+import ./geometry { Length }
+import ./model { every_stand, model_eye, model_is_clear }
+import ./profile { Profile }
+
+type Kind = heads | railing | roof
+
+// `is_ahead` is true if it stays where it is when the row is raised.
+data Gap { kind: Kind, name: Text, spare: Int, is_ahead: Bool = true }
+
+// The line's height at a distance is a weighted mean of its ends. This rounds it down and up.
+fn height_at(distance: Int, eye: (Int, Int), target: (Int, Int)) -> (Int, Int) {
+  total = eye.1 * (distance - target.0) + target.1 * (eye.0 - distance)
+  run = eye.0 - target.0
+  (total / run, (total + run - 1) / run)
+}
+
+// All that the line passes, in the order that settles a tie.
+fn gaps(given: Profile, floors: [Length], row: Int, target: (Int, Int)) -> List<Gap> {
+  eye = model_eye(given, floors, row)
+  var found = List<Gap>()
+  for ahead in reverse 0..row {
+    (distance, height) = model_eye(given, floors, ahead)
+    spare = height_at(distance, eye, target).0 - height - given.clearance
+    found.push(Gap { kind: :heads, name: "heads in row {ahead + 1}", spare })
+  }
+
+  for railing in reverse given.railings {
+    number = railing.row else 0
+    if number > row + 1 { continue }
+    distance = railing.distance else (given.front + given.row_depths[..number - 1].sum())
+    top = railing.height + if number > 0 { floors[number - 1] } else { 0 }
+    spare = height_at(distance, eye, target).0 - top
+    found.push(Gap { kind: :railing, name: railing.name, spare, is_ahead: number <= row })
+  }
+
+  if given.roof is some(edge) and edge.distance <= eye.0 {
+    spare = edge.height - height_at(edge.distance, eye, target).1
+    found.push(Gap { kind: :roof, name: "roof edge", spare, is_ahead: false })
+  }
+
+  found
+}
+
+// Tries each row's steps from the lowest, and is left with the tallest if none is enough.
+fn model_floors(given: Profile) -> List<Length> {
+  var floors = List<Length>()
+  for row in 0..given.row_depths.size {
+    below = floors.last() else 0
+    floors.push(0)
+    for step in (if row == 0 { given.front_steps } else { given.steps }).sorted() {
+      floors[row] = below + step
+      if gaps(given, floors, row, (0, 0)).all(gap => gap.spare >= 0 or not gap.is_ahead) { break }
+    }
+  }
+
+  floors
+}
+
+fn tightest(found: [Gap]) -> Text {
+  if found.min_by(gap => gap.spare) is some(gap) { "{gap.name} {gap.spare}" } else { "nothing -" }
+}
+
+fn faults(found: [Gap], subject: Str) -> Text {
+  var text = ""
+  for kind in Kind.all {
+    worst = found.filter(gap => gap.kind == kind and gap.spare < 0).sorted_by(gap => gap.spare)
+    gap = worst.first() else continue
+    fault = ["short of the clearance over", "below the top of", "above"][Int(kind)]
+    text += "{subject} is {-gap.spare} mm {fault} the {gap.name}.\n"
+  }
+
+  text
+}
+
+// The most rows from the front that any stand at all gives a clear view.
+pub fn most_clear_rows(given: Profile) -> Int {
+  counts = every_stand(given).map(floors => {
+    verdicts = List.filled_by(floors.size, row => model_is_clear(given, floors, row))
+    verdicts.find(false) else floors.size
+  })
+
+  counts.max() else panic("there's always a stand")
+}
+
+// All that follows the drawing, with single spaces between the table's columns.
+pub fn model_report(given: Profile) -> Text {
+  floors = model_floors(given)
+  rows = floors.size
+  var lines = "Row Step Floor Touchline limit Spare High ball limit Spare View\n"
+  var sentences = "", blocked = 0
+  for row, floor in floors {
+    low = gaps(given, floors, row, (0, 0))
+    high = gaps(given, floors, row, (-given.high_ball.into_pitch, given.high_ball.height))
+    shown = high.filter(gap => gap.kind == :roof or gap.spare < 0)
+    is_clear = model_is_clear(given, floors, row)
+    if not is_clear { blocked += 1 }
+
+    step = floor - if row > 0 { floors[row - 1] } else { 0 }
+    verdict = if is_clear { "clear" } else { "BLOCKED" }
+    lines += "{row + 1} {step} {floor} {tightest(low)} {tightest(shown)} {verdict}\n"
+    sentences += faults(low, "Row {row + 1}'s line to the touchline")
+    sentences += faults(high, "Row {row + 1}'s line to the high ball")
+  }
+
+  if blocked > 0 { sentences += "\n" }
+  height = "The back row's floor is {floors[rows - 1]} mm above the pitch."
+  "{lines}\n{sentences}{height}\n{conclusion(rows, blocked, most_clear_rows(given))}\n"
+}
+
+fn conclusion(rows: Int, blocked: Int, most_clear: Int) -> Text {
+  if most_clear == rows {
+    return "Every row is clear, and these steps make no lower stand that is."
+  }
+
+  hopeless = if most_clear == 0 { "row 1" } else { "all of rows 1 to {most_clear + 1}" }
+  "Blocked rows: {blocked} of {rows}. No choice of these steps clears {hopeless}."
+}
