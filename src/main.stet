@@ -7,6 +7,7 @@ import io
 import json
 import system
 import ./drawing
+import ./fit { fits_together }
 import ./lowest { no_choice_does_better }
 import ./meaning { clears, no_choice_clears }
 import ./profile
@@ -24,6 +25,11 @@ Options is cli.Cli { profile as "PROFILE" }
 fn read_site(file: cli.FileOrDash) -> Site {
   claim if succeeds {
     any io.Reader.read_all(_, _) returned source { result == Site(profile.parse(source)) }
+  }
+
+  // Once a profile has been read, only the rules can refuse it.
+  claim every io.Reader.read_all(_, _) returned source {
+    if profile.parse(source) returns given { succeeds == fits_together(given) }
   }
 
   reader = io.reader_or_stdin(file.path())
