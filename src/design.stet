@@ -15,8 +15,11 @@ pub fn lowest_floors(site: Site) -> List<Length> {
   for row in 0..site.rows.size {
     invariant floors.size == row
       and floor_before(floors, row) * site.rows.size <= row * geometry.max_length
-    invariant every done in 0..row { takes_lowest_step(site, floors, done) }
-    invariant every done in 0..row { takes_tallest_step_if_short(site, floors, done) }
+
+    // Each row that's built keeps its step, whatever is added behind it.
+    invariant every done in 0..row {
+      takes_lowest_step(site, floors, done) and takes_tallest_step_if_short(site, floors, done)
+    }
 
     spec ahead = floors
     floors.push(next_floor(site, floors))

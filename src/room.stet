@@ -97,6 +97,8 @@ pub proof fn high_ball_has_more_room(low: Line, high: Line, obstacle: Obstacle) 
     :roof => (0, 0)
   }
 
+  // Raise the obstacle by its spare. It's still under the low line, so it's no higher than the eye,
+  // and the high line passes over it too.
   prove 0 < distance < low.run()
   prove low.above(distance, top + low.spare(obstacle)) >= 0
   prove top + low.spare(obstacle) <= low.floors[low.row] + low.site.eye_height

@@ -134,8 +134,6 @@ fn lay_out_rows(given: Profile) -> List<Row> {
   var rows = List<Row>()
   var front: PositiveLength = given.front
   for at, depth in given.row_depths {
-    invariant front == given.front + given.row_depths[..at].sum()
-
     if depth <= given.eye_from_back { fail Misfit.eye_outside_row(at + 1) }
     back = PositiveLength.of(front + depth) else fail Misfit.too_deep
     rows.push(Row { front, eye: back - given.eye_from_back, back })

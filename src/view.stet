@@ -24,7 +24,18 @@ pub fn View.is_clear(self) -> Bool { @touchline.is_clear() and @high_ball.is_cle
 
 pub fn Sight.limits(self) -> List<Limit> { [@heads, @railing, @roof].filter_map(limit => limit) }
 
-pub fn Sight.tightest(self) -> Limit? { @limits().min_by(limit => limit.spare) }
+pub fn Sight.tightest(self) -> Limit? {
+  claim result == @heads or result == @railing or result == @roof
+  claim is_no_looser(result, @heads)
+    and is_no_looser(result, @railing)
+    and is_no_looser(result, @roof)
+
+  @limits().min_by(limit => limit.spare)
+}
+
+spec fn is_no_looser(limit: Limit?, other: Limit?) -> Bool {
+  if other is some(rival) { limit is some(found) and found.spare <= rival.spare }
+}
 
 pub fn view_from(site: Site, floors: [Length], row: Int) -> View {
   require 0 <= row < floors.size, floors.size == site.rows.size
