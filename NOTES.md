@@ -4,6 +4,7 @@
 - **Where is the clearance measured from?** SPEC.md gives an eye height but no head height. So it's measured straight up from the eye of each spectator in front, as a stadium's "C value" is, and has to include the top of the head. A clearance of 0 accepts a line through someone's eyes.
 - **Does the clearance apply to railings and the roof?** SPEC.md asks for it only over rows, so it doesn't. A line that exactly touches a railing's top or the roof edge is clear.
 - **What shape is the roof?** Only its edge is given. Everything above the edge is taken to be solid, so a line that passes over it is blocked. Headroom behind the edge isn't checked.
+- **Should the high ball's Spare count heads and railings?** While that line is clear, the table shows only its gap at the roof edge, or "nothing", though it may pass closer to heads or a railing. Those always have at least the touchline's Spare, so it's the smaller of a row's two numbers that says how much room it has.
 
 ## Rules that always hold
 1. If my row is called clear, my lines to the touchline and the high ball clear every row in front by the required amount, and every railing. A fraction of a millimetre short is short.

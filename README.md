@@ -51,7 +51,7 @@ Every row is clear, and these steps make no lower stand that is.
 
 A row's touchline limit is whatever its line passes with least to spare. Its high ball limit is the roof edge, unless something else blocks that line by more. "Spare" is the vertical gap there in mm, beyond any required clearance, and is negative if the line is blocked. A blocked row also gets a sentence that says why.
 
-It exits with 0 if every row is clear, 1 if any is blocked, 2 if the profile can't be used, and 3 if the output was lost.
+It exits with 0 if every row is clear, 1 if any is blocked, 2 if the profile can't be used, and 3 if the output was lost. A closed pipe, as with `| head`, ends it with 141.
 
 ## The profile
 
@@ -90,14 +90,37 @@ Lengths are whole millimetres. A `distance` runs from the touchline toward the s
 
 ## What's proved
 
-These hold for every profile that's accepted. src/visibility.stet defines a clear view.
+The terms are defined apart from the code: a profile that fits in src/fit.stet, a clear view in src/visibility.stet, a gap in src/room.stet, and a true table and summary in src/meaning.stet.
 
-- The table calls a row clear exactly when both its lines clear every row in front by the clearance, clear every railing in front, and don't pass above the roof edge. The comparison is exact, so a row that the roof blocks by a fraction of a millimetre isn't called clear.
-- The height that a row needs is rounded up, and the room that a line has is rounded down, each by less than 1 mm.
-- Every step is one of the available heights.
+**The profile**
+- JSON that stands for a profile is read as that profile, and nothing else is accepted. This rests on the JSON library's own claims.
+- A profile that has been read is accepted exactly when its measurements fit together as NOTES.md says. The rows, railings, roof and ball are then laid out where it puts them.
+
+**The stand,** for every profile that's accepted
+- Every step is one of the available heights. Each row takes the lowest that lets it see the touchline over the rows in front, their railings and those on the ground. If none does, it takes the tallest.
+- The height that a row needs is rounded up, by less than 1 mm.
 - If any choice of steps gives every row a clear view, this stand does too, and none of its rows is higher than in that choice. The same goes for any number of rows from the front.
-- The rows, railings, roof and ball are laid out where the parsed profile puts them, and choosing and checking the heights can't overflow.
+
+**The report**
+- The table has one line for each row, in order, with that row's real Step and Floor.
+- It calls a row clear exactly when both its lines clear every row in front by the clearance, clear every railing in front, and don't pass above the roof edge. The comparison is exact, so a row that the roof blocks by a fraction of a millimetre isn't called clear.
+- Each Spare is the real gap at the obstacle that's named beside it, rounded down by less than 1 mm.
+- Nothing on the line to the touchline has fewer whole millimetres to spare than its limit. The same goes for a blocked line to the high ball. A clear one shows the roof edge if it passes that, and otherwise "nothing".
+- No gap on either line is less than the smallest Spare that the row shows.
+- The two closing lines are true: the back row's height, the number of blocked rows, that there's no lower clear stand, and that no choice of steps clears the rows that are named. All but the last of those rows are clear.
+- Choosing the heights, checking them and writing the report can't overflow or panic.
+
+**The command**
+- For an accepted profile it prints the drawing and that report, and nothing else, or exits with 3 if the write fails. Otherwise it exits with 0 only if every row is clear, and with 1 only if no choice of steps would clear them all. This supposes that the drawing doesn't panic.
+- It exits with 2 if the profile can't be read or is refused.
+
+The proofs stop at the table's cells, which a library lines up, and at the text that's handed to standard output.
 
 ## What's only tested
 
-Reading the JSON, which profiles are refused, the drawing, the rest of the table (its numbers and which limit it shows), the sentences and exit codes 0 to 2. Stands and verdicts are also compared with a search through every possible stand, on small profiles. The range of each length is checked as it's read.
+- The drawing, including that it doesn't panic.
+- The sentences that say why a row is blocked, and which limit is named in a tie.
+- That the JSON's names, defaults and ranges are the ones above, and which railing names are allowed. Ranges and names are checked at run time, as each value is read.
+- The command line, the wording of each refusal, and that a write which really fails is noticed.
+
+The tests also run the command on drawn profiles, and compare its whole report and exit code with a plain model and a search through every possible stand. Those profiles have one to six rows, up to four railings, a roof or none, and lengths from a few millimetres to nearly 1,000 km. A script runs the built tool on 10,000 rows.
