@@ -120,7 +120,7 @@ The proofs stop at the table's cells, which a library lines up, and at the text 
 
 - The drawing, including that it doesn't panic.
 - The sentences that say why a row is blocked, and which limit is named in a tie.
-- That the JSON's names, defaults and ranges are the ones above, and which railing names are allowed. Ranges and names are checked at run time, as each value is read.
+- That the JSON's names, defaults and ranges are the ones given here and in NOTES.md, and which railing names are allowed. Ranges and names are checked at run time, as each value is read.
 - The command line, the wording of each refusal, and that a write which really fails is noticed.
 
 The tests also run the command on drawn profiles, and compare its whole report and exit code with a plain model and a search through every possible stand. Those profiles have one to six rows, up to four railings, a roof or none, and lengths from a few millimetres to nearly 1,000 km. A script runs the built tool on 10,000 rows.

@@ -65,6 +65,8 @@ fn print_lowest_stand(given: Site) -> u8 {
 }
 
 fn main() -> u8 {
+  // Unless the command line is wrong or asks for help, a profile is read.
+  claim cli.read failed _ or read_site called
   claim if read_site failed _ { result == 2 }
 
   // The profile that was read decides all that's printed, and the exit code.
