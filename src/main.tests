@@ -30,6 +30,20 @@ test "a blocked stand is still printed, and exits with 1" with scenarios {
   })
 }
 
+// The front row is a deep platform, 1,500 mm up. Its line to the touchline is only 1,358 mm up at
+// the platform's front edge, and row 2's is 1,466 mm up even on the tallest step.
+const platform = `{"front": 3000, "row_depths": [3000, 800, 800], "eye_height": 1150,`
+  + `"eye_from_back": 150, "clearance": 90, "front_steps": [1500], "steps": [400, 500, 600],`
+  + `"high_ball": {"into_pitch": 34000, "height": 15000}}`
+
+test "rows that would have to look through the stand itself are blocked" with scenarios {
+  with_tool(() => {
+    result = run_command("-", input: platform)
+    expect result.exit_code == 1
+    expect result.stdout.ends_with("Blocked rows: 2 of 3. No choice of these steps clears row 1.\n")
+  })
+}
+
 fn with_single_spaces(text: Str) -> Text {
   text.lines().map(line => "{line.words().list().join(" ")}\n").join("")
 }
