@@ -2,7 +2,7 @@
 import random
 import ./model { every_stand, model_is_clear }
 import ./profile { HighBall, Profile, RoofEdge }
-import ./samples { Scale, fence, rail, varied_profile }
+import ./samples { Scale, fence, rail, steep_profile, varied_profile }
 import ./view { view_from }
 
 // The lengths are tiny, so that lines often touch an obstacle or miss it by a fraction.
@@ -61,4 +61,11 @@ test "they also agree on profiles of other shapes and sizes" (seed: u64) {
   }
 
   expect 0 < solvable < 15 * Scale.all.size
+}
+
+test "they also agree where the stand can hide the touchline from its own rows" (seed: u64) {
+  var rng = random.new(seed)
+  for scale in Scale.all {
+    for _ in 0..15 { _ = compare_with_search(steep_profile(edit rng, scale)) }
+  }
 }

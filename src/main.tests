@@ -3,7 +3,7 @@ import random
 import server/scenarios { CommandResult, run_command, start_command }
 import ./model_report { model_report, most_clear_rows }
 import ./profile { Profile }
-import ./samples { Scale, varied_profile }
+import ./samples { Scale, steep_profile, varied_profile }
 
 const club: Str = embed "../examples/club.json"
 const club_report: Str = embed "../examples/club.txt"
@@ -66,6 +66,7 @@ test "the report and the exit code agree with a plain model" (seed: u64) with sc
     var rng = random.new(seed)
     for scale in Scale.all {
       for _ in 0..5 { expect_model_output(varied_profile(edit rng, scale)) }
+      for _ in 0..2 { expect_model_output(steep_profile(edit rng, scale)) }
     }
   })
 }

@@ -24,6 +24,16 @@ pub fn model_is_clear(given: Profile, floors: [Length], row: Int) -> Bool {
     tops.push((distance, height + given.clearance))
   }
 
+  // The stand is solid, so take every corner of its outline that's in front of the eye.
+  var distance_so_far: Int = given.front
+  for at, depth in given.row_depths {
+    for corner in [distance_so_far, distance_so_far + depth] {
+      if corner < eye.0 { tops.push((corner, floors[at])) }
+    }
+
+    distance_so_far += depth
+  }
+
   for railing in given.railings {
     if railing.distance is some(distance) { tops.push((distance, railing.height)) }
     if railing.row is some(number) and number <= row + 1 {

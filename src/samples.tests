@@ -68,3 +68,15 @@ pub fn varied_profile(edit rng: random.Rng, scale: Scale) -> Profile {
     },
   }
 }
+
+// The same, but with deep rows close to the touchline, where the stand often gets in its own way.
+pub fn steep_profile(edit rng: random.Rng, scale: Scale) -> Profile {
+  given = varied_profile(edit rng, scale)
+  Profile {
+    ..given,
+    front: scale.draw(edit rng, 2, 8),
+    row_depths: given.row_depths.map(_ => scale.draw(edit rng, 2, 7)),
+    front_steps: given.front_steps.map(_ => scale.draw(edit rng, 0, 8)),
+    railings: given.railings.filter(railing => railing.row is not none),
+  }
+}

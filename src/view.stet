@@ -2,7 +2,9 @@
 import ./geometry { Length, Point, SightLine, touchline }
 import ./room { Line }
 import ./site { Site }
-import ./visibility { clears_railings, clears_rows, has_clear_view, hits_roof, sees }
+import ./visibility {
+  clears_railings, clears_rows, has_clear_view, hits_roof, sees, stays_above_stand,
+}
 
 // Each number is an index into the site's rows or railings.
 pub type Obstacle = heads(Size) | railing(Size) | roof
@@ -55,6 +57,12 @@ pub fn view_from(site: Site, floors: [Length], row: Int) -> View {
   // Nor does anybody see the touchline without sitting higher than everyone in front.
   claim if result.is_clear() {
     every ahead in 0..row { floors[row] > floors[ahead] + site.clearance }
+  }
+
+  // Nor does anybody see through the stand itself.
+  claim if result.is_clear() {
+    stays_above_stand(site, floors, row, touchline)
+      and stays_above_stand(site, floors, row, site.high_ball)
   }
 
   View {

@@ -51,6 +51,20 @@ pub spec fn clears_railings(site: Site, floors: [Length], row: Int, target: Poin
   }
 }
 
+// From the front of the stand back to the eye, the line is never below the floor that's under it.
+// This looks at every millimetre of the way, so it doesn't rest on a list of obstacles.
+pub spec fn stays_above_stand(site: Site, floors: [Length], row: Int, target: Point) -> Bool {
+  require 0 <= row < floors.size, floors.size == site.rows.size
+
+  every under in 0..floors.size {
+    every distance in site.rows[under].front..site.rows[under].back {
+      if distance < site.rows[row].eye {
+        above(site, floors, row, target, distance, floors[under]) >= 0
+      }
+    }
+  }
+}
+
 // The roof reaches as far forward as the eye, and the line is above its edge.
 pub spec fn hits_roof(site: Site, floors: [Length], row: Int, target: Point) -> Bool {
   require 0 <= row < floors.size, floors.size == site.rows.size
