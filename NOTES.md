@@ -2,12 +2,12 @@
 
 ## Open questions
 - **Where is the clearance measured from?** SPEC.md gives an eye height but no head height. So it's measured straight up from the eye of each spectator in front, as a stadium's "C value" is, and has to include the top of the head. A clearance of 0 accepts a line through someone's eyes.
-- **Does the clearance apply to railings and the roof?** SPEC.md asks for it only over rows, so it doesn't. A line that exactly touches a railing's top or the roof edge is clear.
+- **Does the clearance apply to railings, floors and the roof?** SPEC.md asks for it only over the heads in front, so it doesn't. A line that exactly touches a railing's top, a floor's front edge or the roof edge is clear.
 - **What shape is the roof?** Only its edge is given. Everything above the edge is taken to be solid, so a line that passes over it is blocked. Headroom behind the edge isn't checked.
 - **Should the high ball's Spare count heads and railings?** While that line is clear, the table shows only its gap at the roof edge, or "nothing", though it may pass closer to heads or a railing. Those always have at least the touchline's Spare, so it's the smaller of a row's two numbers that says how much room it has.
 
 ## Rules that always hold
-1. If my row is called clear, my lines to the touchline and the high ball clear every row in front by the required amount, and every railing. A fraction of a millimetre short is short.
+1. If my row is called clear, my lines to the touchline and the high ball clear every row in front by the required amount, and every railing, and never pass through the stand itself. A fraction of a millimetre short is short.
 2. If the roof hides the touchline or the high ball from me, my row is never called clear.
 3. No height is rounded down into an obstruction, and I'm never told that I have more room than I do.
 4. Every step of the stand is one that the club said it can build.
@@ -18,6 +18,7 @@
 - A row that no step lifts over what's in front takes the tallest step, and the rows behind it are still built and checked.
 - A row is raised to see the touchline even if the roof then hides its high ball.
 - Railings are solid, so nobody sees through or under one.
+- A floor that's level with the pitch has no edge, so it's never named as a limit.
 - The roof doesn't limit a row whose eyes are in front of its edge.
 - A railing on the ground has to be behind the touchline, and no further back than the stand's front.
 - A railing has either a `distance` or a `row` that the stand has, and never both. Its name is one line of printable text that isn't blank.
@@ -26,5 +27,5 @@
 - No length is negative, so the stand can't start below the pitch, and the roof can't reach past the touchline.
 - To keep the arithmetic exact, no length may pass 1,000 km. Nor may the stand's back edge, or the tallest step times the number of rows.
 - A profile with an unknown or repeated name is refused. So is a number with a point or an exponent, even `90.0`.
-- If two limits have the same whole millimetres to spare, heads are named before a railing, and a railing before the roof. Of two rows it's the nearer, and of two railings the one that's listed later.
+- If two limits have the same whole millimetres to spare, they're named in the order heads, railing, floor edge, roof. Of two rows it's the nearer, and of two railings the one that's listed later.
 - Where several rows share a character in the drawing, it shows as blocked if any of them is.

@@ -49,7 +49,7 @@ The back row's floor is 3100 mm above the pitch.
 Every row is clear, and these steps make no lower stand that is.
 ```
 
-A row's touchline limit is whatever its line passes with least to spare. Its high ball limit is the roof edge, unless something else blocks that line by more. "Spare" is the vertical gap there in mm, beyond any required clearance, and is negative if the line is blocked. A blocked row also gets a sentence that says why.
+A row's touchline limit is whatever its line passes with least to spare: the heads in a row in front, a railing, the front edge of a raised floor (its own included), or the roof edge. Its high ball limit is the roof edge, unless something else blocks that line by more. "Spare" is the vertical gap there in mm, beyond any required clearance, and is negative if the line is blocked. A blocked row also gets a sentence that says why.
 
 It exits with 0 if every row is clear, 1 if any is blocked, 2 if the profile can't be used, and 3 if the output was lost. A closed pipe, as with `| head`, ends it with 141.
 
@@ -97,13 +97,14 @@ The terms are defined apart from the code: a profile that fits in src/fit.stet, 
 - A profile that has been read is accepted exactly when its measurements fit together as NOTES.md says. The rows, railings, roof and ball are then laid out where it puts them.
 
 **The stand,** for every profile that's accepted
-- Every step is one of the available heights. Each row takes the lowest that lets it see the touchline over the rows in front, their railings and those on the ground. If none does, it takes the tallest.
+- Every step is one of the available heights. Each row takes the lowest that lets it see the touchline over the rows in front, their floors and railings, and the railings on the ground. If none does, it takes the tallest.
 - The height that a row needs is rounded up, by less than 1 mm.
 - If any choice of steps gives every row a clear view, this stand does too, and none of its rows is higher than in that choice. The same goes for any number of rows from the front.
 
 **The report**
 - The table has one line for each row, in order, with that row's real Step and Floor.
-- It calls a row clear exactly when both its lines clear every row in front by the clearance, clear every railing in front, and don't pass above the roof edge. The comparison is exact, so a row that the roof blocks by a fraction of a millimetre isn't called clear.
+- It calls a row clear exactly when both its lines clear every row in front by the clearance, clear every railing and floor edge in front, and don't pass above the roof edge. The comparison is exact, so a row that the roof blocks by a fraction of a millimetre isn't called clear.
+- No line of a clear row passes through the stand itself, at any point on its way.
 - Each Spare is the real gap at the obstacle that's named beside it, rounded down by less than 1 mm.
 - Nothing on the line to the touchline has fewer whole millimetres to spare than its limit. The same goes for a blocked line to the high ball. A clear one shows the roof edge if it passes that, and otherwise "nothing".
 - No gap on either line is less than the smallest Spare that the row shows.

@@ -1,6 +1,6 @@
 // Chooses a stand's heights, one row at a time from the front. Raising a row never helps it to see
-// under the roof or over its own railing, and only makes things harder for those behind. So each
-// row takes the lowest step that lets it see the touchline over what's in front.
+// under the roof or over its own floor or railing, and only makes things harder for those behind.
+// So each row takes the lowest step that lets it see the touchline over what's in front.
 import ./geometry { Length, lowest_eye_over }
 import ./site { Site }
 import ./visibility { top_of }
@@ -63,6 +63,7 @@ fn lowest_eye(site: Site, floors: [Length]) -> Int {
   var lowest = 0
   for ahead in 0..row {
     lowest = max(lowest, lowest_eye_over(site.over_heads(floors, ahead), distance))
+    lowest = max(lowest, lowest_eye_over(site.floor_edge(floors, ahead), distance))
   }
 
   for railing in site.railings {
@@ -112,6 +113,7 @@ pub spec fn is_high_enough(site: Site, floors: [Length], eye: Int) -> Bool {
   distance = site.rows[row].eye
   (every ahead in 0..row {
     eye * site.rows[ahead].eye >= (floors[ahead] + site.eye_height + site.clearance) * distance
+      and eye * site.rows[ahead].front >= floors[ahead] * distance
   })
     and every railing in site.railings {
       if railing.row is none or (railing.row is some(own) and own < row) {

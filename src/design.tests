@@ -26,3 +26,9 @@ test "a railing raises the row behind it, but not the row that it stands on" {
   railed = Profile { ..terrace(), railings: [rail(2, 1100)], steps: [360, 377, 484, 600] }
   expect floors_for(railed) == [0, 360, 844]
 }
+
+// On the lower step, row 2 would see over the heads in row 1, but not over the edge of its floor.
+test "a raised floor raises the row behind it" {
+  raised = Profile { ..terrace(), front_steps: [6000], steps: [1560, 1800, 2000] }
+  expect floors_for(raised)[..2] == [6000, 7800]
+}

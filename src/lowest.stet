@@ -6,7 +6,9 @@ import ./geometry { Length, Point, touchline }
 import ./meaning { clears, is_choice, no_choice_clears, no_clear_choice_is_lower }
 import ./site { Site }
 import ./stand { Stand }
-import ./visibility { above, clears_railings, clears_rows, has_clear_view, hits_roof, sees, top_of }
+import ./visibility {
+  above, clears_floor_edges, clears_railings, clears_rows, has_clear_view, hits_roof, sees, top_of,
+}
 
 // Take any other stand that's built from the available steps, and whose first `count` rows have a
 // clear view. Those rows have a clear view in our stand too, and none of them is higher.
@@ -81,7 +83,8 @@ proof fn lower_row_is_clear(site: Site, floors: [Length], other: [Length], row: 
   require is_high_enough(site, floors[..row], floors[row] + site.eye_height)
   claim has_clear_view(site, floors, row)
 
-  // A railing on this row sinks with it, and faster than the line above it does.
+  // This row's floor and railings sink with it, and faster than the line above them does.
+  prove clears_floor_edges(site, floors, row, touchline)
   prove clears_railings(site, floors, row, touchline)
 
   high_ball_clears_too(site, floors, row)
@@ -91,6 +94,8 @@ proof fn lower_row_is_clear(site: Site, floors: [Length], other: [Length], row: 
 proof fn high_ball_clears_too(site: Site, floors: [Length], row: Int) {
   require floors.size == site.rows.size, 0 <= row < floors.size
   require clears_rows(site, floors, row, touchline), clears_railings(site, floors, row, touchline)
+  require clears_floor_edges(site, floors, row, touchline)
   claim clears_rows(site, floors, row, site.high_ball)
   claim clears_railings(site, floors, row, site.high_ball)
+  claim clears_floor_edges(site, floors, row, site.high_ball)
 }

@@ -40,6 +40,11 @@ test "rows that would have to look through the stand itself are blocked" with sc
   with_tool(() => {
     result = run_command("-", input: platform)
     expect result.exit_code == 1
+    expect result.stdout.contains(
+      "Row 1's line to the touchline is 142 mm below the floor edge of row 1.\n"
+        + "Row 2's line to the touchline is 34 mm below the floor edge of row 1.\n"
+    )
+
     expect result.stdout.ends_with("Blocked rows: 2 of 3. No choice of these steps clears row 1.\n")
   })
 }

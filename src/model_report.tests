@@ -4,7 +4,7 @@ import ./geometry { Length }
 import ./model { every_stand, model_eye, model_is_clear }
 import ./profile { Profile }
 
-type Kind = heads | railing | roof
+type Kind = heads | railing | floor_edge | roof
 
 // `is_ahead` is true if it stays where it is when the row is raised.
 data Gap { kind: Kind, name: Text, spare: Int, is_ahead: Bool = true }
@@ -33,6 +33,14 @@ fn gaps(given: Profile, floors: [Length], row: Int, target: (Int, Int)) -> List<
     top = railing.height + if number > 0 { floors[number - 1] } else { 0 }
     spare = height_at(distance, eye, target).0 - top
     found.push(Gap { kind: :railing, name: railing.name, spare, is_ahead: number <= row })
+  }
+
+  for under in reverse 0..=row {
+    if floors[under] == 0 { continue }
+    distance = given.front + given.row_depths[..under].sum()
+    spare = height_at(distance, eye, target).0 - floors[under]
+    name = "floor edge of row {under + 1}"
+    found.push(Gap { kind: :floor_edge, name, spare, is_ahead: under < row })
   }
 
   if given.roof is some(edge) and edge.distance <= eye.0 {
@@ -67,7 +75,7 @@ fn faults(found: [Gap], subject: Str) -> Text {
   for kind in Kind.all {
     worst = found.filter(gap => gap.kind == kind and gap.spare < 0).sorted_by(gap => gap.spare)
     gap = worst.first() else continue
-    fault = ["short of the clearance over", "below the top of", "above"][Int(kind)]
+    fault = ["short of the clearance over", "below the top of", "below", "above"][Int(kind)]
     text += "{subject} is {-gap.spare} mm {fault} the {gap.name}.\n"
   }
 

@@ -76,6 +76,7 @@ fn obstacle_name(stand: Stand, obstacle: Obstacle) -> Text {
   match obstacle {
     :heads(row) => "heads in row {row + 1}"
     :railing(at) => stand.site.railings[at].name
+    :floor_edge(row) => "floor edge of row {row + 1}"
     :roof => "roof edge"
   }
 }
@@ -97,6 +98,7 @@ fn blockages_of(stand: Stand, sight: Sight, subject: Str) -> Text {
     fault = match limit.obstacle {
       :heads(_) => "short of the clearance over"
       :railing(_) => "below the top of"
+      :floor_edge(_) => "below"
       :roof => "above"
     }
 

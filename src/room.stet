@@ -15,6 +15,7 @@ pub spec fn Line.passes(self, obstacle: Obstacle) -> Bool {
   match obstacle {
     :heads(ahead) => ahead < @row
     :railing(at) => at < @site.railings.size and @site.railings[at].distance < eye
+    :floor_edge(under) => under <= @row and @floors[under] > 0
     :roof => @site.roof is some(edge) and edge.distance <= eye
   }
 }
@@ -27,6 +28,7 @@ spec fn Line.scaled_gap(self, obstacle: Obstacle) -> Int {
     :heads(ahead) =>
       @above(@site.rows[ahead].eye, @floors[ahead] + @site.eye_height + @site.clearance)
     :railing(at) => @above(@site.railings[at].distance, top_of(@site.railings[at], @floors))
+    :floor_edge(under) => @above(@site.rows[under].front, @floors[under])
     :roof => if @site.roof is some(edge) { -@above(edge.distance, edge.height) } else { 0 }
   }
 }
@@ -63,9 +65,13 @@ pub spec fn Line.allows_for(self, obstacle: Obstacle, limit: Limit?) -> Bool {
 pub spec fn Line.is_described_by(self, sight: Sight) -> Bool {
   (if sight.heads is some(limit) { limit.obstacle is :heads(_) and @measures(limit) })
     and (if sight.railing is some(limit) { limit.obstacle is :railing(_) and @measures(limit) })
+    and (if sight.floor_edge is some(limit) {
+      limit.obstacle is :floor_edge(_) and @measures(limit)
+    })
     and (if sight.roof is some(limit) { limit.obstacle is :roof and @measures(limit) })
     and (every ahead in 0..@row { @allows_for(:heads(ahead), sight.heads) })
     and (every at in 0..@site.railings.size { @allows_for(:railing(at), sight.railing) })
+    and (every under in 0..@row + 1 { @allows_for(:floor_edge(under), sight.floor_edge) })
     and @allows_for(:roof, sight.roof)
 }
 
@@ -94,6 +100,7 @@ pub proof fn high_ball_has_more_room(low: Line, high: Line, obstacle: Obstacle) 
     :heads(ahead) =>
       (low.site.rows[ahead].eye, low.floors[ahead] + low.site.eye_height + low.site.clearance)
     :railing(at) => (low.site.railings[at].distance, top_of(low.site.railings[at], low.floors))
+    :floor_edge(under) => (low.site.rows[under].front, low.floors[under])
     :roof => (0, 0)
   }
 

@@ -167,7 +167,7 @@ pub fn Site.steps_to(self, row: Int) -> [Length] {
   if row == 0 { @front_steps } else { @steps }
 }
 
-// In these three, `floors` has to reach as far back as the row that's asked about.
+// In these four, `floors` has to reach as far back as the row that's asked about.
 pub fn Site.eye(self, floors: [Length], row: Int) -> Point {
   require 0 <= row < floors.size <= @rows.size
 
@@ -179,6 +179,13 @@ pub fn Site.over_heads(self, floors: [Length], row: Int) -> Point {
   require 0 <= row < floors.size <= @rows.size
 
   Point { distance: @rows[row].eye, height: floors[row] + @eye_height + @clearance }
+}
+
+// The front edge of this row's floor, which is the part that a line comes closest to.
+pub fn Site.floor_edge(self, floors: [Length], row: Int) -> Point {
+  require 0 <= row < floors.size <= @rows.size
+
+  Point { distance: @rows[row].front, height: floors[row] }
 }
 
 pub fn Railing.top(self, floors: [Length]) -> Point {

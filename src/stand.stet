@@ -6,7 +6,7 @@ import ./geometry { Length, Point, touchline }
 import ./room { Line }
 import ./site { Site }
 import ./view { Limit, View, view_from }
-import ./visibility { has_clear_view }
+import ./visibility { has_clear_view, sees }
 
 pub type Stand {
   pub readonly site: Site,
@@ -18,6 +18,9 @@ pub type Stand {
   claim every row in 0..@floors.size { takes_lowest_step(@site, @floors, row) }
   claim every row in 0..@floors.size { takes_tallest_step_if_short(@site, @floors, row) }
   claim every row, seen in @views { seen.is_clear() == has_clear_view(@site, @floors, row) }
+  claim every row, seen in @views {
+    seen.high_ball.is_clear() == sees(@site, @floors, row, @site.high_ball)
+  }
   claim every row, seen in @views {
     Line { site: @site, floors: @floors, row, target: touchline }.is_described_by(seen.touchline)
       and Line { site: @site, floors: @floors, row, target: @site.high_ball }.is_described_by(
@@ -70,6 +73,7 @@ pub fn Stand.touchline_limit(self, row: Int) -> Limit? {
   require 0 <= row < @views.size
   claim @line(row, touchline).is_tightest(result)
 
+  proof view.finds_tightest(@line(row, touchline), @views[row].touchline)
   @views[row].touchline.tightest()
 }
 
@@ -80,6 +84,7 @@ pub fn Stand.high_ball_limit(self, row: Int) -> Limit? {
   claim @line(row, @site.high_ball).is_high_ball_limit(result)
 
   sight = @views[row].high_ball
+  proof view.finds_tightest(@line(row, @site.high_ball), sight)
   if sight.is_clear() { sight.roof } else { sight.tightest() }
 }
 

@@ -3,33 +3,39 @@ import ./geometry { Length, Point, SightLine, touchline }
 import ./room { Line }
 import ./site { Site }
 import ./visibility {
-  clears_railings, clears_rows, has_clear_view, hits_roof, sees, stays_above_stand,
+  clears_floor_edges, clears_railings, clears_rows, has_clear_view, hits_roof, sees,
+  stays_above_stand,
 }
 
 // Each number is an index into the site's rows or railings.
-pub type Obstacle = heads(Size) | railing(Size) | roof
+pub type Obstacle = heads(Size) | railing(Size) | floor_edge(Size) | roof
 
 // A line misses the obstacle by `spare` mm, beyond any required clearance. It's blocked if that's
 // negative.
 pub data Limit { obstacle: Obstacle, spare: Int }
 
 // The tightest limit of each kind on one line, or none if the line passes nothing of that kind.
-pub data Sight { heads: Limit?, railing: Limit?, roof: Limit? }
+pub data Sight { heads: Limit?, railing: Limit?, floor_edge: Limit?, roof: Limit? }
 
 pub data View { touchline: Sight, high_ball: Sight }
 
 pub fn blocks(limit: Limit?) -> Bool { limit is some(found) and found.spare < 0 }
 
-pub fn Sight.is_clear(self) -> Bool { not (blocks(@heads) or blocks(@railing) or blocks(@roof)) }
+pub fn Sight.is_clear(self) -> Bool {
+  not (blocks(@heads) or blocks(@railing) or blocks(@floor_edge) or blocks(@roof))
+}
 
 pub fn View.is_clear(self) -> Bool { @touchline.is_clear() and @high_ball.is_clear() }
 
-pub fn Sight.limits(self) -> List<Limit> { [@heads, @railing, @roof].filter_map(limit => limit) }
+pub fn Sight.limits(self) -> List<Limit> {
+  [@heads, @railing, @floor_edge, @roof].filter_map(limit => limit)
+}
 
 pub fn Sight.tightest(self) -> Limit? {
-  claim result == @heads or result == @railing or result == @roof
+  claim result == @heads or result == @railing or result == @floor_edge or result == @roof
   claim is_no_looser(result, @heads)
     and is_no_looser(result, @railing)
+    and is_no_looser(result, @floor_edge)
     and is_no_looser(result, @roof)
 
   @limits().min_by(limit => limit.spare)
@@ -39,9 +45,26 @@ spec fn is_no_looser(limit: Limit?, other: Limit?) -> Bool {
   if other is some(rival) { limit is some(found) and found.spare <= rival.spare }
 }
 
+// The tightest of a sight's limits is the tightest of all the obstacles on its line.
+pub proof fn finds_tightest(line: Line, sight: Sight) {
+  require line.is_described_by(sight)
+  claim line.is_tightest(sight.tightest())
+
+  limit = sight.tightest()
+  prove every obstacle: Obstacle { line.allows_for(obstacle, limit) } by {
+    match obstacle {
+      :heads(_) => prove line.allows_for(obstacle, sight.heads)
+      :railing(_) => prove line.allows_for(obstacle, sight.railing)
+      :floor_edge(_) => prove line.allows_for(obstacle, sight.floor_edge)
+      :roof => prove line.allows_for(obstacle, sight.roof)
+    }
+  }
+}
+
 pub fn view_from(site: Site, floors: [Length], row: Int) -> View {
   require 0 <= row < floors.size, floors.size == site.rows.size
   claim result.is_clear() == has_clear_view(site, floors, row)
+  claim result.high_ball.is_clear() == sees(site, floors, row, site.high_ball)
   claim Line { site, floors, row, target: touchline }.is_described_by(result.touchline)
   claim Line { site, floors, row, target: site.high_ball }.is_described_by(result.high_ball)
 
@@ -75,6 +98,7 @@ fn look_at(site: Site, floors: [Length], row: Int, target: Point) -> Sight {
   require 0 <= row < floors.size, floors.size == site.rows.size, target.distance <= 0
   claim blocks(result.heads) == not clears_rows(site, floors, row, target)
   claim blocks(result.railing) == not clears_railings(site, floors, row, target)
+  claim blocks(result.floor_edge) == not clears_floor_edges(site, floors, row, target)
   claim blocks(result.roof) == hits_roof(site, floors, row, target)
   claim Line { site, floors, row, target }.is_described_by(result)
 
@@ -83,6 +107,7 @@ fn look_at(site: Site, floors: [Length], row: Int, target: Point) -> Sight {
   Sight {
     heads: tightest_row(site, floors, row, line),
     railing: tightest_railing(site, floors, line),
+    floor_edge: tightest_floor_edge(site, floors, row, line),
     roof: roof_limit(site, line),
   }
 }
@@ -97,6 +122,12 @@ proof fn measures_real_gaps(real: Line, line: SightLine) {
   claim every at, railing in real.site.railings {
     if real.passes(:railing(at)) {
       line.room_over(railing.top(real.floors)) == real.spare(:railing(at))
+    }
+  }
+
+  claim every under in 0..real.row + 1 {
+    if real.passes(:floor_edge(under)) {
+      line.room_over(real.site.floor_edge(real.floors, under)) == real.spare(:floor_edge(under))
     }
   }
 
@@ -146,6 +177,32 @@ fn tightest_railing(site: Site, floors: [Length], line: SightLine) -> Limit? {
     if railing.distance >= line.eye.distance { continue }
     spare = line.room_over(railing.top(floors))
     tightest = tighter(tightest, Limit { obstacle: :railing(at), spare })
+  }
+
+  tightest
+}
+
+// A row has to see over its own floor too. One that's level with the pitch has no edge.
+fn tightest_floor_edge(site: Site, floors: [Length], row: Int, line: SightLine) -> Limit? {
+  require 0 <= row < floors.size, floors.size == site.rows.size
+  claim every under in 0..row + 1 {
+    if floors[under] > 0 {
+      result is some(limit) and limit.spare <= line.room_over(site.floor_edge(floors, under))
+    }
+  }
+
+  claim if result is some(limit) {
+    limit.obstacle is :floor_edge(under)
+      and under <= row
+      and floors[under] > 0
+      and limit.spare == line.room_over(site.floor_edge(floors, under))
+  }
+
+  var tightest: Limit? = none
+  for under in 0..row + 1 {
+    if floors[under] == 0 { continue }
+    spare = line.room_over(site.floor_edge(floors, under))
+    tightest = tighter(tightest, Limit { obstacle: :floor_edge(under), spare })
   }
 
   tightest

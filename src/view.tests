@@ -6,7 +6,7 @@ fn roofed(distance: Length, height: Length) -> Site {
 }
 
 test "nothing limits the front row of an open terrace" {
-  open = Sight { heads: none, railing: none, roof: none }
+  open = Sight { heads: none, railing: none, floor_edge: none, roof: none }
   expect view_from(Site(terrace()), [0, 360, 737], 0) == View { touchline: open, high_ball: open }
 }
 
@@ -30,6 +30,16 @@ test "a railing counts for its own row and those behind, but not those in front"
   expect view_from(site, floors, 0).touchline.railing == Limit { obstacle: :railing(1), spare: 140 }
   expect view_from(site, floors, 1).touchline.railing == Limit { obstacle: :railing(0), spare: -60 }
   expect view_from(site, floors, 2).touchline.railing == Limit { obstacle: :railing(0), spare: 40 }
+}
+
+test "a line may touch the edge of its own floor, but not pass a fifth of a millimetre below it" {
+  touching = view_from(Site(terrace()), [4800, 6200, 7700], 0)
+  expect touching.touchline.floor_edge == Limit { obstacle: :floor_edge(0), spare: 0 }
+  expect touching.is_clear()
+
+  below = view_from(Site(terrace()), [4801, 6200, 7700], 0)
+  expect below.touchline.floor_edge == Limit { obstacle: :floor_edge(0), spare: -1 }
+  expect not below.is_clear()
 }
 
 test "a tall fence hides the high ball too" {

@@ -51,6 +51,15 @@ pub spec fn clears_railings(site: Site, floors: [Length], row: Int, target: Poin
   }
 }
 
+// The line isn't below the front edge of this row's floor, or of any floor in front.
+pub spec fn clears_floor_edges(site: Site, floors: [Length], row: Int, target: Point) -> Bool {
+  require 0 <= row < floors.size, floors.size == site.rows.size
+
+  every under in 0..row + 1 {
+    above(site, floors, row, target, site.rows[under].front, floors[under]) >= 0
+  }
+}
+
 // From the front of the stand back to the eye, the line is never below the floor that's under it.
 // This looks at every millimetre of the way, so it doesn't rest on a list of obstacles.
 pub spec fn stays_above_stand(site: Site, floors: [Length], row: Int, target: Point) -> Bool {
@@ -79,6 +88,7 @@ pub spec fn sees(site: Site, floors: [Length], row: Int, target: Point) -> Bool 
 
   clears_rows(site, floors, row, target)
     and clears_railings(site, floors, row, target)
+    and clears_floor_edges(site, floors, row, target)
     and not hits_roof(site, floors, row, target)
 }
 
