@@ -87,6 +87,7 @@ proof fn lower_row_is_clear(site: Site, floors: [Length], other: [Length], row: 
   prove clears_floor_edges(site, floors, row, touchline)
   prove clears_railings(site, floors, row, touchline)
 
+  // This is why the steps can be chosen for the touchline alone.
   high_ball_clears_too(site, floors, row)
 }
 
