@@ -1,10 +1,11 @@
 # Notes
 
 ## Open questions
+- **Is the roof level, or does it rise toward the back?** Only its edge is given, so a line is blocked only if it passes over that edge. The roof behind the edge is supposed to be out of the way, and headroom isn't checked. That's right for a roof that rises, but under a level one it can call a row clear whose eyes are above the roof. It takes a high ball that's lower than the edge. With the roof of examples/club.json at 3,900 mm, and the ball 10,000 mm out and 3,000 mm up, row 8 is clear with its eyes at 4,300 mm. The alternative is to block every row whose eyes are behind the edge and above it.
 - **Where is the clearance measured from?** SPEC.md gives an eye height but no head height. So it's measured straight up from the eye of each spectator in front, as a stadium's "C value" is, and has to include the top of the head. A clearance of 0 accepts a line through someone's eyes.
 - **Does the clearance apply to railings, floors and the roof?** SPEC.md asks for it only over the heads in front, so it doesn't. A line that exactly touches a railing's top, a floor's front edge or the roof edge is clear.
-- **What shape is the roof?** Only its edge is given. Everything above the edge is taken to be solid, so a line that passes over it is blocked. Headroom behind the edge isn't checked.
-- **Should the high ball's Spare count heads and railings?** While that line is clear, the table shows only its gap at the roof edge, or "nothing", though it may pass closer to heads or a railing. Those always have at least the touchline's Spare, so it's the smaller of a row's two numbers that says how much room it has.
+- **Should the high ball's Spare count heads, railings and floors?** While that line is clear, the table shows only its gap at the roof edge, or "nothing", though it may pass closer to one of those. They always have at least the touchline's Spare, so it's the smaller of a row's two numbers that says how much room it has. The alternative is to name the tightest obstacle on that line too, which would often hide the gap at the roof.
+- **Does the club need a sunken front row, or a roof that reaches over the pitch?** Both are refused, since no length may be negative.
 
 ## Rules that always hold
 1. If my row is called clear, my lines to the touchline and the high ball clear every row in front by the required amount, and every railing, and never pass through the stand itself. A fraction of a millimetre short is short.

@@ -85,7 +85,7 @@ Lengths are whole millimetres. A `distance` runs from the touchline toward the s
 | `front_steps` | The heights that the first row's floor may have. It's `[0]` by default. |
 | `steps` | The heights available from one row to the next. Each may be used any number of times. |
 | `railings` | Optional. Each stands on the ground at a `distance`, or on the front edge of a `row`, counted from 1. Its `height` is above what it stands on. |
-| `roof` | Optional. The underside of its front edge, with its `height` above the pitch. |
+| `roof` | Optional. The underside of its front edge, with its `height` above the pitch. Only that edge is checked, and not the headroom behind it, though the drawing shows a level roof. |
 | `high_ball` | How far the ball is beyond the touchline, and how high. |
 
 ## What's proved
@@ -103,7 +103,7 @@ The terms are defined apart from the code: a profile that fits in src/fit.stet, 
 
 **The report**
 - The table has one line for each row, in order, with that row's real Step and Floor.
-- It calls a row clear exactly when both its lines clear every row in front by the clearance, clear every railing and floor edge in front, and don't pass above the roof edge. The comparison is exact, so a row that the roof blocks by a fraction of a millimetre isn't called clear.
+- It calls a row clear exactly when both its lines clear every row in front by the clearance, clear every railing and floor edge in front, and don't pass above the roof edge. The comparison is exact, so a row that the roof edge blocks by a fraction of a millimetre isn't called clear. Nothing is proved of the roof behind its edge.
 - No line of a clear row passes through the stand itself, at any point on its way.
 - Each Spare is the real gap at the obstacle that's named beside it, rounded down by less than 1 mm.
 - Nothing on the line to the touchline has fewer whole millimetres to spare than its limit. The same goes for a blocked line to the high ball. A clear one shows the roof edge if it passes that, and otherwise "nothing".
@@ -122,6 +122,6 @@ The proofs stop at the table's cells, which a library lines up, and at the text 
 - The drawing, including that it doesn't panic.
 - The sentences that say why a row is blocked, and which limit is named in a tie.
 - That the JSON's names, defaults and ranges are the ones given here and in NOTES.md, and which railing names are allowed. Ranges and names are checked at run time, as each value is read.
-- The command line, the wording of each refusal, and that a write which really fails is noticed.
+- The command line, that the profile comes from the file that it names, the wording of each refusal, and that a write which really fails is noticed.
 
-The tests also run the command on drawn profiles, and compare its whole report and exit code with a plain model and a search through every possible stand. Those profiles have one to six rows, up to four railings, a roof or none, and lengths from a few millimetres to nearly 1,000 km. A script runs the built tool on 10,000 rows.
+The tests also run the command on drawn profiles, and compare its whole report and exit code with a plain model and a search through every possible stand. Those profiles have one to six rows, up to four railings, a roof or none, and lengths from a few millimetres to nearly 1,000 km. Some have deep rows close to the touchline, whose own floors get in the way. A script runs the built tool on 10,000 rows.
