@@ -49,6 +49,20 @@ test "rows that would have to look through the stand itself are blocked" with sc
   })
 }
 
+// Row 8's lines both slope down from its eyes, and are under the roof by the time they reach its
+// edge. But its eyes are 4,300 mm up, and the roof is at 3,900 mm.
+test "a row whose eyes are above the roof is blocked" with scenarios {
+  with_tool(() => {
+    input = club.replace("6500", "3900").replace("34000", "10000").replace("15000", "3000")
+    result = run_command("-", input: input)
+    expect result.exit_code == 1
+    expect result.stdout.contains("\n\nRow 8's eyes are 400 mm above the roof.\n\n")
+    expect result.stdout.ends_with(
+      "Blocked rows: 1 of 8. No choice of these steps clears all of rows 1 to 8.\n"
+    )
+  })
+}
+
 fn with_single_spaces(text: Str) -> Text {
   text.lines().map(line => "{line.words().list().join(" ")}\n").join("")
 }
