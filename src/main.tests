@@ -3,7 +3,7 @@ import random
 import server/scenarios { CommandResult, run_command, start_command }
 import ./model_report { model_report, most_clear_rows }
 import ./profile { Profile }
-import ./samples { Scale, steep_profile, varied_profile }
+import ./samples { Scale, low_roof_profile, steep_profile, varied_profile }
 
 const club: Str = embed "../examples/club.json"
 const club_report: Str = embed "../examples/club.txt"
@@ -86,6 +86,7 @@ test "the report and the exit code agree with a plain model" (seed: u64) with sc
     for scale in Scale.all {
       for _ in 0..5 { expect_model_output(varied_profile(edit rng, scale)) }
       for _ in 0..2 { expect_model_output(steep_profile(edit rng, scale)) }
+      for _ in 0..2 { expect_model_output(low_roof_profile(edit rng, scale)) }
     }
   })
 }

@@ -46,8 +46,11 @@ pub fn model_is_clear(given: Profile, floors: [Length], row: Int) -> Bool {
   targets: List<(Int, Int)> = [(0, 0), (-given.high_ball.into_pitch, given.high_ball.height)]
   for target in targets {
     if tops.any(top => appears_above(eye, top, target) > 0) { return false }
+
+    // The roof is level, so take both ends of the part that's over the line.
     if given.roof is some(edge) and edge.distance <= eye.0 {
-      if appears_above(eye, (edge.distance, edge.height), target) < 0 { return false }
+      ends: List<(Int, Int)> = [(edge.distance, edge.height), (eye.0, edge.height)]
+      if ends.any(end => appears_above(eye, end, target) < 0) { return false }
     }
   }
 

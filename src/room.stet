@@ -3,7 +3,7 @@
 import ./geometry { Length, Point, touchline }
 import ./site { Site }
 import ./view { Limit, Obstacle, Sight }
-import ./visibility { above, sees, top_of }
+import ./visibility { above, sees, stays_under_roof, top_of }
 
 // One row's line to the touchline or to the high ball.
 pub spec data Line { site: Site, floors: List<Length>, row: Int, target: Point }
@@ -89,6 +89,21 @@ pub spec fn Line.is_high_ball_limit(self, limit: Limit?) -> Bool {
   } else {
     limit is none
   }
+}
+
+// Wherever the line is under the roof, it has all the room that `limit` says. With no limit, the
+// roof doesn't reach as far forward as the eye.
+pub spec fn Line.has_room_under_roof(self, limit: Limit?) -> Bool {
+  match limit {
+    some(found) => stays_under_roof(@site, @floors, @row, @target, found.spare)
+    none => if @site.roof is some(edge) { edge.distance > @site.rows[@row].eye }
+  }
+}
+
+// Whichever limit the table shows for a line, it doesn't overstate the room under the roof.
+pub proof fn no_room_under_roof_is_overstated(line: Line, limit: Limit?) {
+  require line.is_tightest(limit) or line.is_high_ball_limit(limit)
+  claim line.has_room_under_roof(limit)
 }
 
 // Behind the touchline, the line to a high ball is never below the line to the touchline.

@@ -80,3 +80,19 @@ pub fn steep_profile(edit rng: random.Rng, scale: Scale) -> Profile {
     railings: given.railings.filter(railing => railing.row is not none),
   }
 }
+
+// The same, but with a low ball and a roof at about the height of the eyes, so that lines often
+// slope down through the roof. Its edge is sometimes straight above a row's eyes.
+pub fn low_roof_profile(edit rng: random.Rng, scale: Scale) -> Profile {
+  given = varied_profile(edit rng, scale)
+  rows_ahead = rng.below(given.row_depths.size)
+  eye = given.front + given.row_depths[..rows_ahead + 1].sum() - given.eye_from_back
+  Profile {
+    ..given,
+    roof: RoofEdge {
+      distance: if rng.below(4) == 0 { eye } else { scale.draw(edit rng, 0, 20) },
+      height: scale.draw(edit rng, 4, 20),
+    },
+    high_ball: HighBall { ..given.high_ball, height: scale.draw(edit rng, 0, 8) },
+  }
+}

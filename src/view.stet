@@ -4,7 +4,7 @@ import ./room { Line }
 import ./site { Site }
 import ./visibility {
   clears_floor_edges, clears_railings, clears_rows, has_clear_view, hits_roof, sees,
-  stays_above_stand,
+  stays_above_stand, stays_under_roof,
 }
 
 // Each number is an index into the site's rows or railings.
@@ -86,6 +86,12 @@ pub fn view_from(site: Site, floors: [Length], row: Int) -> View {
   claim if result.is_clear() {
     stays_above_stand(site, floors, row, touchline)
       and stays_above_stand(site, floors, row, site.high_ball)
+  }
+
+  // Nor through the roof.
+  claim if result.is_clear() {
+    stays_under_roof(site, floors, row, touchline, 0)
+      and stays_under_roof(site, floors, row, site.high_ball, 0)
   }
 
   View {

@@ -74,6 +74,24 @@ pub spec fn stays_above_stand(site: Site, floors: [Length], row: Int, target: Po
   }
 }
 
+// From the roof's edge back to the eye, the line is always at least `gap` below the roof. This too
+// looks at every millimetre of the way.
+pub spec fn stays_under_roof(
+  site: Site,
+  floors: [Length],
+  row: Int,
+  target: Point,
+  gap: Int,
+) -> Bool {
+  require 0 <= row < floors.size, floors.size == site.rows.size
+
+  if site.roof is some(edge) {
+    every distance in edge.distance..site.rows[row].eye + 1 {
+      above(site, floors, row, target, distance, edge.height - gap) <= 0
+    }
+  }
+}
+
 // The roof reaches as far forward as the eye, and the line is above its edge.
 pub spec fn hits_roof(site: Site, floors: [Length], row: Int, target: Point) -> Bool {
   require 0 <= row < floors.size, floors.size == site.rows.size
