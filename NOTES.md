@@ -1,7 +1,6 @@
 # Notes
 
 ## Open questions
-- **Is the roof level, or does it rise toward the back?** Only its edge is given, so a line is blocked only if it passes over that edge. The roof behind the edge is supposed to be out of the way, and headroom isn't checked. That's right for a roof that rises, but under a level one it can call a row clear whose eyes are above the roof. It takes a high ball that's lower than the edge. With the roof of examples/club.json at 3,900 mm, and the ball 10,000 mm out and 3,000 mm up, row 8 is clear with its eyes at 4,300 mm. The alternative is to block every row whose eyes are behind the edge and above it.
 - **Where is the clearance measured from?** SPEC.md gives an eye height but no head height. So it's measured straight up from the eye of each spectator in front, as a stadium's "C value" is, and has to include the top of the head. A clearance of 0 accepts a line through someone's eyes.
 - **Does the clearance apply to railings, floors and the roof?** SPEC.md asks for it only over the heads in front, so it doesn't. A line that exactly touches a railing's top, a floor's front edge or the roof edge is clear.
 - **Should the high ball's Spare count heads, railings and floors?** While that line is clear, the table shows only its gap at the roof edge, or "nothing", though it may pass closer to one of those. They always have at least the touchline's Spare, so it's the smaller of a row's two numbers that says how much room it has. The alternative is to name the tightest obstacle on that line too, which would often hide the gap at the roof.
@@ -9,18 +8,19 @@
 
 ## Rules that always hold
 1. If my row is called clear, my lines to the touchline and the high ball clear every row in front by the required amount, and every railing, and never pass through the stand itself. A fraction of a millimetre short is short.
-2. If the roof hides the touchline or the high ball from me, my row is never called clear.
-3. No height is rounded down into an obstruction, and I'm never told that I have more room than I do.
+2. If the roof hides the touchline or the high ball from me, my row is never called clear. If it's called clear, neither of my lines is above the roof at any point from its edge back to my eyes.
+3. No height is rounded down into an obstruction, and I'm never told that I have more room than I do, under the roof or anywhere else.
 4. Every step of the stand is one that the club said it can build.
 5. If those steps can give everyone a clear view, the club gets such a stand, and no other has any row lower.
 6. A profile that's written as README.md describes, and keeps the rules below, is never refused.
 
 ## Other rules
 - A row that no step lifts over what's in front takes the tallest step, and the rows behind it are still built and checked.
-- A row is raised to see the touchline even if the roof then hides its high ball.
+- A row is raised to see the touchline even if the roof then hides its high ball, or is below its eyes.
 - Railings are solid, so nobody sees through or under one.
 - A floor that's level with the pitch has no edge, so it's never named as a limit.
-- The roof doesn't limit a row whose eyes are in front of its edge.
+- The roof doesn't limit a row whose eyes are in front of its edge, even if they're higher than it.
+- A row whose eyes are above the roof gets one sentence on that, after any others that it has, including those on the roof edge.
 - A railing on the ground has to be behind the touchline, and no further back than the stand's front.
 - A railing has either a `distance` or a `row` that the stand has, and never both. Its name is one line of printable text that isn't blank.
 - There has to be a row, and a height in each of `steps` and `front_steps`.
@@ -28,5 +28,5 @@
 - No length is negative, so the stand can't start below the pitch, and the roof can't reach past the touchline.
 - To keep the arithmetic exact, no length may pass 1,000 km. Nor may the stand's back edge, or the tallest step times the number of rows.
 - A profile with an unknown or repeated name is refused. So is a number with a point or an exponent, even `90.0`.
-- If two limits have the same whole millimetres to spare, they're named in the order heads, railing, floor edge, roof. Of two rows it's the nearer, and of two railings the one that's listed later.
+- If two limits have the same whole millimetres to spare, they're named in the order heads, railing, floor edge, roof edge, roof at the eyes. Of two rows it's the nearer, and of two railings the one that's listed later.
 - Where several rows share a character in the drawing, it shows as blocked if any of them is.

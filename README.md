@@ -49,7 +49,9 @@ The back row's floor is 3100 mm above the pitch.
 Every row is clear, and these steps make no lower stand that is.
 ```
 
-A row's touchline limit is whatever its line passes with least to spare: the heads in a row in front, a railing, the front edge of a raised floor (its own included), or the roof edge. Its high ball limit is the roof edge, unless something else blocks that line by more. "Spare" is the vertical gap there in mm, beyond any required clearance, and is negative if the line is blocked. A blocked row also gets a sentence that says why.
+A row's touchline limit is whatever its line passes with least to spare: the heads in a row in front, a railing, the front edge of a raised floor (its own included), or the roof. Its high ball limit is the roof, unless something else blocks that line by more. "Spare" is the vertical gap there in mm, beyond any required clearance, and is negative if the line is blocked. A blocked row also gets a sentence that says why.
+
+The roof is level. A row whose eyes are at the edge's distance, or further back, has two limits from it on each line: `roof edge`, and `roof at the eyes`, whose Spare is the roof's height less the eyes' height above the pitch. **Headroom above the eyes isn't checked,** so a row whose eyes are exactly at the roof's height can be clear.
 
 It exits with 0 if every row is clear, 1 if any is blocked, 2 if the profile can't be used, and 3 if the output was lost. A closed pipe, as with `| head`, ends it with 141.
 
@@ -85,7 +87,7 @@ Lengths are whole millimetres. A `distance` runs from the touchline toward the s
 | `front_steps` | The heights that the first row's floor may have. It's `[0]` by default. |
 | `steps` | The heights available from one row to the next. Each may be used any number of times. |
 | `railings` | Optional. Each stands on the ground at a `distance`, or on the front edge of a `row`, counted from 1. Its `height` is above what it stands on. |
-| `roof` | Optional. The underside of its front edge, with its `height` above the pitch. Only that edge is checked, and not the headroom behind it, though the drawing shows a level roof. |
+| `roof` | Optional. The underside of its front edge, with its `height` above the pitch. The underside runs back from there at the same height, over the whole stand. |
 | `high_ball` | How far the ball is beyond the touchline, and how high. |
 
 ## What's proved
@@ -103,11 +105,12 @@ The terms are defined apart from the code: a profile that fits in src/fit.stet, 
 
 **The report**
 - The table has one line for each row, in order, with that row's real Step and Floor.
-- It calls a row clear exactly when both its lines clear every row in front by the clearance, clear every railing and floor edge in front, and don't pass above the roof edge. The comparison is exact, so a row that the roof edge blocks by a fraction of a millimetre isn't called clear. Nothing is proved of the roof behind its edge.
-- No line of a clear row passes through the stand itself, at any point on its way.
+- It calls a row clear exactly when both its lines clear every row in front by the clearance, clear every railing and floor edge in front, and aren't above the roof, at its edge or at the eyes. The comparison is exact, so a row that the roof blocks by a fraction of a millimetre isn't called clear.
+- No line of a clear row passes through the stand itself, at any point on its way. Nor is it above the roof at any point from the edge back to the eyes.
 - Each Spare is the real gap at the obstacle that's named beside it, rounded down by less than 1 mm.
-- Nothing on the line to the touchline has fewer whole millimetres to spare than its limit. The same goes for a blocked line to the high ball. A clear one shows the roof edge if it passes that, and otherwise "nothing".
+- Nothing on the line to the touchline has fewer whole millimetres to spare than its limit. The same goes for a blocked line to the high ball. A clear one shows the tighter of the roof's two limits if it passes under the roof, and otherwise "nothing".
 - No gap on either line is less than the smallest Spare that the row shows.
+- From the roof's edge back to the eyes, each line has at least its own Spare under the roof. A line that has the roof over it never shows "nothing".
 - The two closing lines are true: the back row's height, the number of blocked rows, that there's no lower clear stand, and that no choice of steps clears the rows that are named. All but the last of those rows are clear.
 - Choosing the heights, checking them and writing the report can't overflow or panic.
 
@@ -124,4 +127,4 @@ The proofs stop at the table's cells, which a library lines up, and at the text 
 - That the JSON's names, defaults and ranges are the ones given here and in NOTES.md, and which railing names are allowed. Ranges and names are checked at run time, as each value is read.
 - The command line, that the profile comes from the file that it names, the wording of each refusal, and that a write which really fails is noticed.
 
-The tests also run the command on drawn profiles, and compare its whole report and exit code with a plain model and a search through every possible stand. Those profiles have one to six rows, up to four railings, a roof or none, and lengths from a few millimetres to nearly 1,000 km. Some have deep rows close to the touchline, whose own floors get in the way. A script runs the built tool on 10,000 rows.
+The tests also run the command on drawn profiles, and compare its whole report and exit code with a plain model and a search through every possible stand. Those profiles have one to six rows, up to four railings, a roof or none, and lengths from a few millimetres to nearly 1,000 km. Some have deep rows close to the touchline, whose own floors get in the way, and some have a roof at about the height of the eyes. A script runs the built tool on 10,000 rows.

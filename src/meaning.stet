@@ -46,6 +46,7 @@ spec fn names(site: Site, obstacle: Obstacle, name: Str) -> Bool {
     :railing(at) => at < site.railings.size and name == site.railings[at].name
     :floor_edge(row) => name == "floor edge of row {row + 1}"
     :roof => name == "roof edge"
+    :roof_at_eyes => name == "roof at the eyes"
   }
 }
 

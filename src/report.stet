@@ -78,6 +78,7 @@ fn obstacle_name(stand: Stand, obstacle: Obstacle) -> Text {
     :railing(at) => stand.site.railings[at].name
     :floor_edge(row) => "floor edge of row {row + 1}"
     :roof => "roof edge"
+    :roof_at_eyes => "roof at the eyes"
   }
 }
 
@@ -86,6 +87,9 @@ fn blockages(stand: Stand) -> Text {
   for row, seen in stand.views {
     text += blockages_of(stand, seen.touchline, "Row {row + 1}'s line to the touchline")
     text += blockages_of(stand, seen.high_ball, "Row {row + 1}'s line to the high ball")
+    if seen.touchline.roof_at_eyes is some(limit) and view.blocks(limit) {
+      text += "Row {row + 1}'s eyes are {-limit.spare} mm above the roof.\n"
+    }
   }
 
   text
@@ -100,6 +104,7 @@ fn blockages_of(stand: Stand, sight: Sight, subject: Str) -> Text {
       :railing(_) => "below the top of"
       :floor_edge(_) => "below"
       :roof => "above"
+      :roof_at_eyes => continue  // Both lines share this limit, so the row gets one sentence.
     }
 
     text += "{subject} is {-limit.spare} mm {fault} the {obstacle_name(stand, limit.obstacle)}.\n"

@@ -85,7 +85,7 @@ pub fn Stand.high_ball_limit(self, row: Int) -> Limit? {
 
   sight = @views[row].high_ball
   proof view.finds_tightest(@line(row, @site.high_ball), sight)
-  if sight.is_clear() { sight.roof } else { sight.tightest() }
+  if sight.is_clear() { sight.tightest_at_roof() } else { sight.tightest() }
 }
 
 // Nobody has less room than they're told: wherever either line passes, the gap is at least one of
@@ -97,7 +97,7 @@ pub proof fn no_room_is_overstated(stand: Stand, row: Int, obstacle: view.Obstac
     or stand.line(row, stand.site.high_ball).allows_for(obstacle, stand.high_ball_limit(row))
 
   low = stand.line(row, touchline)
-  if low.passes(obstacle) and obstacle is not :roof {
+  if low.passes(obstacle) and obstacle is not :roof | :roof_at_eyes {
     room.high_ball_has_more_room(low, stand.line(row, stand.site.high_ball), obstacle)
   }
 }

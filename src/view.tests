@@ -6,7 +6,7 @@ fn roofed(distance: Length, height: Length) -> Site {
 }
 
 test "nothing limits the front row of an open terrace" {
-  open = Sight { heads: none, railing: none, floor_edge: none, roof: none }
+  open = Sight { heads: none, railing: none, floor_edge: none, roof: none, roof_at_eyes: none }
   expect view_from(Site(terrace()), [0, 360, 737], 0) == View { touchline: open, high_ball: open }
 }
 

@@ -92,13 +92,14 @@ pub spec fn stays_under_roof(
   }
 }
 
-// The roof reaches as far forward as the eye, and the line is above its edge.
+// The roof reaches as far forward as the eye, and the line is above it at its edge or at the eye.
 pub spec fn hits_roof(site: Site, floors: [Length], row: Int, target: Point) -> Bool {
   require 0 <= row < floors.size, floors.size == site.rows.size
 
   site.roof is some(edge)
     and edge.distance <= site.rows[row].eye
-    and above(site, floors, row, target, edge.distance, edge.height) > 0
+    and (above(site, floors, row, target, edge.distance, edge.height) > 0
+      or floors[row] + site.eye_height > edge.height)
 }
 
 pub spec fn sees(site: Site, floors: [Length], row: Int, target: Point) -> Bool {
