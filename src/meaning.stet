@@ -45,7 +45,7 @@ spec fn names(site: Site, obstacle: Obstacle, name: Str) -> Bool {
     :heads(row) => name == "heads in row {row + 1}"
     :railing(at) => at < site.railings.size and name == site.railings[at].name
     :floor_edge(row) => name == "floor edge of row {row + 1}"
-    :roof => name == "roof edge"
+    :roof_edge => name == "roof edge"
     :roof_at_eyes => name == "roof at the eyes"
   }
 }

@@ -4,7 +4,7 @@ import ./geometry { Length }
 import ./model { every_stand, model_eye, model_is_clear }
 import ./profile { Profile }
 
-type Kind = heads | railing | floor_edge | roof | roof_at_eyes
+type Kind = heads | railing | floor_edge | roof_edge | roof_at_eyes
 
 // `is_ahead` is true if it stays where it is when the row is raised.
 data Gap { kind: Kind, name: Text, spare: Int, is_ahead: Bool = true }
@@ -45,7 +45,7 @@ fn gaps(given: Profile, floors: [Length], row: Int, target: (Int, Int)) -> List<
 
   if given.roof is some(edge) and edge.distance <= eye.0 {
     spare = edge.height - height_at(edge.distance, eye, target).1
-    found.push(Gap { kind: :roof, name: "roof edge", spare, is_ahead: false })
+    found.push(Gap { kind: :roof_edge, name: "roof edge", spare, is_ahead: false })
     over_eyes = edge.height - eye.1
     found.push(Gap {
       kind: :roof_at_eyes,
@@ -79,7 +79,7 @@ fn tightest(found: [Gap]) -> Text {
 
 fn faults(found: [Gap], subject: Str) -> Text {
   var text = ""
-  for kind in [Kind.heads, :railing, :floor_edge, :roof] {
+  for kind in [Kind.heads, :railing, :floor_edge, :roof_edge] {
     worst = found.filter(gap => gap.kind == kind and gap.spare < 0).sorted_by(gap => gap.spare)
     gap = worst.first() else continue
     fault = ["short of the clearance over", "below the top of", "below", "above"][Int(kind)]
@@ -108,7 +108,7 @@ pub fn model_report(given: Profile) -> Text {
   for row, floor in floors {
     low = gaps(given, floors, row, (0, 0))
     high = gaps(given, floors, row, (-given.high_ball.into_pitch, given.high_ball.height))
-    shown = high.filter(gap => gap.kind is :roof | :roof_at_eyes or gap.spare < 0)
+    shown = high.filter(gap => gap.kind is :roof_edge | :roof_at_eyes or gap.spare < 0)
     is_clear = model_is_clear(given, floors, row)
     if not is_clear { blocked += 1 }
 

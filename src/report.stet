@@ -77,7 +77,7 @@ fn obstacle_name(stand: Stand, obstacle: Obstacle) -> Text {
     :heads(row) => "heads in row {row + 1}"
     :railing(at) => stand.site.railings[at].name
     :floor_edge(row) => "floor edge of row {row + 1}"
-    :roof => "roof edge"
+    :roof_edge => "roof edge"
     :roof_at_eyes => "roof at the eyes"
   }
 }
@@ -103,7 +103,7 @@ fn blockages_of(stand: Stand, sight: Sight, subject: Str) -> Text {
       :heads(_) => "short of the clearance over"
       :railing(_) => "below the top of"
       :floor_edge(_) => "below"
-      :roof => "above"
+      :roof_edge => "above"
       :roof_at_eyes => continue  // Both lines share this limit, so the row gets one sentence.
     }
 

@@ -16,7 +16,7 @@ pub spec fn Line.passes(self, obstacle: Obstacle) -> Bool {
     :heads(ahead) => ahead < @row
     :railing(at) => at < @site.railings.size and @site.railings[at].distance < eye
     :floor_edge(under) => under <= @row and @floors[under] > 0
-    :roof | :roof_at_eyes => @site.roof is some(edge) and edge.distance <= eye
+    :roof_edge | :roof_at_eyes => @site.roof is some(edge) and edge.distance <= eye
   }
 }
 
@@ -29,7 +29,7 @@ spec fn Line.scaled_gap(self, obstacle: Obstacle) -> Int {
       @above(@site.rows[ahead].eye, @floors[ahead] + @site.eye_height + @site.clearance)
     :railing(at) => @above(@site.railings[at].distance, top_of(@site.railings[at], @floors))
     :floor_edge(under) => @above(@site.rows[under].front, @floors[under])
-    :roof => if @site.roof is some(edge) { -@above(edge.distance, edge.height) } else { 0 }
+    :roof_edge => if @site.roof is some(edge) { -@above(edge.distance, edge.height) } else { 0 }
     :roof_at_eyes => -@above(@site.rows[@row].eye, @site.roof?.height else 0)
   }
 }
@@ -69,14 +69,14 @@ pub spec fn Line.is_described_by(self, sight: Sight) -> Bool {
     and (if sight.floor_edge is some(limit) {
       limit.obstacle is :floor_edge(_) and @measures(limit)
     })
-    and (if sight.roof is some(limit) { limit.obstacle is :roof and @measures(limit) })
+    and (if sight.roof_edge is some(limit) { limit.obstacle is :roof_edge and @measures(limit) })
     and (if sight.roof_at_eyes is some(limit) {
       limit.obstacle is :roof_at_eyes and @measures(limit)
     })
     and (every ahead in 0..@row { @allows_for(:heads(ahead), sight.heads) })
     and (every at in 0..@site.railings.size { @allows_for(:railing(at), sight.railing) })
     and (every under in 0..@row + 1 { @allows_for(:floor_edge(under), sight.floor_edge) })
-    and @allows_for(:roof, sight.roof)
+    and @allows_for(:roof_edge, sight.roof_edge)
     and @allows_for(:roof_at_eyes, sight.roof_at_eyes)
 }
 
@@ -90,11 +90,11 @@ pub spec fn Line.is_tightest(self, limit: Limit?) -> Bool {
 // doesn't pass under the roof.
 pub spec fn Line.is_high_ball_limit(self, limit: Limit?) -> Bool {
   if not sees(@site, @floors, @row, @target) { return @is_tightest(limit) }
-  if @passes(:roof) {
+  if @passes(:roof_edge) {
     limit is some(found)
-      and found.obstacle is :roof | :roof_at_eyes
+      and found.obstacle is :roof_edge | :roof_at_eyes
       and @measures(found)
-      and @allows_for(:roof, limit)
+      and @allows_for(:roof_edge, limit)
       and @allows_for(:roof_at_eyes, limit)
   } else {
     limit is none
@@ -115,20 +115,20 @@ pub proof fn no_room_under_roof_is_overstated(line: Line, limit: Limit?) {
   require line.is_tightest(limit) or line.is_high_ball_limit(limit)
   claim line.has_room_under_roof(limit)
 
-  prove line.allows_for(:roof, limit) and line.allows_for(:roof_at_eyes, limit)
+  prove line.allows_for(:roof_edge, limit) and line.allows_for(:roof_at_eyes, limit)
 
   if limit is some(found) { roof_is_closest_at_an_end(line, found.spare) }
 }
 
 // A straight line that has this gap at the roof's edge and at the eye has it all the way between.
 pub proof fn roof_is_closest_at_an_end(line: Line, gap: Int) {
-  require if line.passes(:roof) {
-    gap <= line.spare(:roof) and gap <= line.spare(:roof_at_eyes)
+  require if line.passes(:roof_edge) {
+    gap <= line.spare(:roof_edge) and gap <= line.spare(:roof_at_eyes)
   }
 
   claim stays_under_roof(line.site, line.floors, line.row, line.target, gap)
 
-  if line.site.roof is some(edge) and line.passes(:roof) {
+  if line.site.roof is some(edge) and line.passes(:roof_edge) {
     eye = line.site.rows[line.row].eye
     prove line.above(edge.distance, edge.height - gap) <= 0
     prove line.above(eye, edge.height - gap) <= 0
@@ -143,7 +143,7 @@ pub proof fn roof_is_closest_at_an_end(line: Line, gap: Int) {
 // Behind the touchline, the line to a high ball is never below the line to the touchline.
 pub proof fn high_ball_has_more_room(low: Line, high: Line, obstacle: Obstacle) {
   require low == Line { ..high, target: touchline }, low.passes(obstacle)
-  require obstacle is not :roof | :roof_at_eyes
+  require obstacle is not :roof_edge | :roof_at_eyes
   claim high.passes(obstacle) and low.spare(obstacle) <= high.spare(obstacle)
 
   (distance, top) = match obstacle {
@@ -151,7 +151,7 @@ pub proof fn high_ball_has_more_room(low: Line, high: Line, obstacle: Obstacle) 
       (low.site.rows[ahead].eye, low.floors[ahead] + low.site.eye_height + low.site.clearance)
     :railing(at) => (low.site.railings[at].distance, top_of(low.site.railings[at], low.floors))
     :floor_edge(under) => (low.site.rows[under].front, low.floors[under])
-    :roof | :roof_at_eyes => (0, 0)
+    :roof_edge | :roof_at_eyes => (0, 0)
   }
 
   // Raise the obstacle by its spare. It's still under the low line, so it's no higher than the eye,

@@ -97,7 +97,7 @@ pub proof fn no_room_is_overstated(stand: Stand, row: Int, obstacle: view.Obstac
     or stand.line(row, stand.site.high_ball).allows_for(obstacle, stand.high_ball_limit(row))
 
   low = stand.line(row, touchline)
-  if low.passes(obstacle) and obstacle is not :roof | :roof_at_eyes {
+  if low.passes(obstacle) and obstacle is not :roof_edge | :roof_at_eyes {
     room.high_ball_has_more_room(low, stand.line(row, stand.site.high_ball), obstacle)
   }
 }

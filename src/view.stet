@@ -8,7 +8,7 @@ import ./visibility {
 }
 
 // Each number is an index into the site's rows or railings.
-pub type Obstacle = heads(Size) | railing(Size) | floor_edge(Size) | roof | roof_at_eyes
+pub type Obstacle = heads(Size) | railing(Size) | floor_edge(Size) | roof_edge | roof_at_eyes
 
 // A line misses the obstacle by `spare` mm, beyond any required clearance. It's blocked if that's
 // negative.
@@ -19,7 +19,7 @@ pub data Sight {
   heads: Limit?,
   railing: Limit?,
   floor_edge: Limit?,
-  roof: Limit?,
+  roof_edge: Limit?,
   roof_at_eyes: Limit?,
 }
 
@@ -31,26 +31,26 @@ pub fn Sight.is_clear(self) -> Bool {
   not (blocks(@heads)
     or blocks(@railing)
     or blocks(@floor_edge)
-    or blocks(@roof)
+    or blocks(@roof_edge)
     or blocks(@roof_at_eyes))
 }
 
 pub fn View.is_clear(self) -> Bool { @touchline.is_clear() and @high_ball.is_clear() }
 
 pub fn Sight.limits(self) -> List<Limit> {
-  [@heads, @railing, @floor_edge, @roof, @roof_at_eyes].filter_map(limit => limit)
+  [@heads, @railing, @floor_edge, @roof_edge, @roof_at_eyes].filter_map(limit => limit)
 }
 
 pub fn Sight.tightest(self) -> Limit? {
   claim result == @heads
     or result == @railing
     or result == @floor_edge
-    or result == @roof
+    or result == @roof_edge
     or result == @roof_at_eyes
   claim is_no_looser(result, @heads)
     and is_no_looser(result, @railing)
     and is_no_looser(result, @floor_edge)
-    and is_no_looser(result, @roof)
+    and is_no_looser(result, @roof_edge)
     and is_no_looser(result, @roof_at_eyes)
 
   @limits().min_by(limit => limit.spare)
@@ -58,7 +58,7 @@ pub fn Sight.tightest(self) -> Limit? {
 
 // The roof is level and the line is straight, so they're closest at the edge or at the eyes.
 pub fn Sight.tightest_at_roof(self) -> Limit? {
-  [@roof, @roof_at_eyes].filter_map(limit => limit).min_by(limit => limit.spare)
+  [@roof_edge, @roof_at_eyes].filter_map(limit => limit).min_by(limit => limit.spare)
 }
 
 spec fn is_no_looser(limit: Limit?, other: Limit?) -> Bool {
@@ -76,7 +76,7 @@ pub proof fn finds_tightest(line: Line, sight: Sight) {
       :heads(_) => prove line.allows_for(obstacle, sight.heads)
       :railing(_) => prove line.allows_for(obstacle, sight.railing)
       :floor_edge(_) => prove line.allows_for(obstacle, sight.floor_edge)
-      :roof => prove line.allows_for(obstacle, sight.roof)
+      :roof_edge => prove line.allows_for(obstacle, sight.roof_edge)
       :roof_at_eyes => prove line.allows_for(obstacle, sight.roof_at_eyes)
     }
   }
@@ -126,7 +126,8 @@ fn look_at(site: Site, floors: [Length], row: Int, target: Point) -> Sight {
   claim blocks(result.heads) == not clears_rows(site, floors, row, target)
   claim blocks(result.railing) == not clears_railings(site, floors, row, target)
   claim blocks(result.floor_edge) == not clears_floor_edges(site, floors, row, target)
-  claim (blocks(result.roof) or blocks(result.roof_at_eyes)) == hits_roof(site, floors, row, target)
+  claim (blocks(result.roof_edge) or blocks(result.roof_at_eyes))
+    == hits_roof(site, floors, row, target)
   claim Line { site, floors, row, target }.is_described_by(result)
   claim if result.is_clear() { stays_under_roof(site, floors, row, target, 0) } by {
     room.roof_is_closest_at_an_end(Line { site, floors, row, target }, 0)
@@ -139,7 +140,7 @@ fn look_at(site: Site, floors: [Length], row: Int, target: Point) -> Sight {
     heads: tightest_row(site, floors, row, line),
     railing: tightest_railing(site, floors, line),
     floor_edge: tightest_floor_edge(site, floors, row, line),
-    roof: roof.map(edge => Limit { obstacle: :roof, spare: line.room_under(edge) }),
+    roof_edge: roof.map(edge => Limit { obstacle: :roof_edge, spare: line.room_under(edge) }),
     roof_at_eyes: roof.map(edge => Limit {
       obstacle: :roof_at_eyes,
       spare: edge.height - line.eye.height,
@@ -166,8 +167,8 @@ proof fn measures_real_gaps(real: Line, line: SightLine) {
     }
   }
 
-  claim if real.site.roof is some(edge) and real.passes(:roof) {
-    line.room_under(edge) == real.spare(:roof)
+  claim if real.site.roof is some(edge) and real.passes(:roof_edge) {
+    line.room_under(edge) == real.spare(:roof_edge)
       and edge.height - line.eye.height == real.spare(:roof_at_eyes)
   }
 }

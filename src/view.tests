@@ -6,7 +6,7 @@ fn roofed(distance: Length, height: Length) -> Site {
 }
 
 test "nothing limits the front row of an open terrace" {
-  open = Sight { heads: none, railing: none, floor_edge: none, roof: none, roof_at_eyes: none }
+  open = Sight { heads: none, railing: none, floor_edge: none, roof_edge: none, roof_at_eyes: none }
   expect view_from(Site(terrace()), [0, 360, 737], 0) == View { touchline: open, high_ball: open }
 }
 
@@ -51,12 +51,12 @@ test "the roof blocks a line that's half a millimetre above its edge" {
   expect view_from(roofed(3000, 2200), [0, 360, 737], 0).is_clear()
 
   view = view_from(roofed(2999, 2200), [0, 360, 737], 0)
-  expect view.high_ball.roof == Limit { obstacle: :roof, spare: -1 }
+  expect view.high_ball.roof_edge == Limit { obstacle: :roof_edge, spare: -1 }
   expect view.touchline.is_clear() and not view.is_clear()
 }
 
 test "a roof edge counts from straight above the eye, and can hide the touchline" {
   expect view_from(roofed(5001, 1000), [0, 360, 737], 0).is_clear()
-  expect view_from(roofed(5000, 1000), [0, 360, 737], 0).touchline.roof
-    == Limit { obstacle: :roof, spare: -200 }
+  expect view_from(roofed(5000, 1000), [0, 360, 737], 0).touchline.roof_edge
+    == Limit { obstacle: :roof_edge, spare: -200 }
 }
