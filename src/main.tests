@@ -7,6 +7,7 @@ import ./samples { Scale, low_roof_profile, steep_profile, varied_profile }
 
 const club: Str = embed "../examples/club.json"
 const club_report: Str = embed "../examples/club.txt"
+const low_roof_report: Str = embed "../test/club_with_low_roof.txt"
 
 fn with_tool(scene: fn()) {
   scenarios.run(main, autostart: false, files: [("club.json", club)], scene)
@@ -54,12 +55,7 @@ test "rows that would have to look through the stand itself are blocked" with sc
 test "a row whose eyes are above the roof is blocked" with scenarios {
   with_tool(() => {
     input = club.replace("6500", "3900").replace("34000", "10000").replace("15000", "3000")
-    result = run_command("-", input: input)
-    expect result.exit_code == 1
-    expect result.stdout.contains("\n\nRow 8's eyes are 400 mm above the roof.\n\n")
-    expect result.stdout.ends_with(
-      "Blocked rows: 1 of 8. No choice of these steps clears all of rows 1 to 8.\n"
-    )
+    expect run_command("-", input: input) == CommandResult { exit_code: 1, stdout: low_roof_report }
   })
 }
 

@@ -1,4 +1,5 @@
-import ./profile { Profile, RoofEdge }
+import ./geometry { Length }
+import ./profile { HighBall, Profile, RoofEdge }
 import ./samples { fence, terrace }
 import ./site { Site }
 
@@ -51,5 +52,101 @@ test "the summary says where the steps run out" {
   text = report_on(Profile { ..terrace(), steps: [360] })
   expect text.ends_with(
     "Blocked rows: 1 of 3. No choice of these steps clears all of rows 1 to 3.\n"
+  )
+}
+
+// Two rows, with eyes 5 and 6 m from the touchline and 1,200 and 1,600 mm up, and a lower ball.
+fn under_roof(distance: Length, height: Length) -> Profile {
+  Profile {
+    ..terrace(),
+    row_depths: [1000, 1000],
+    clearance: 90,
+    steps: [400],
+    roof: RoofEdge { distance, height },
+    high_ball: HighBall { into_pitch: 6000, height: 1000 },
+  }
+}
+
+test "eyes that are exactly at the roof's height are clear" {
+  expect report_on(under_roof(2000, 1600)) == """
+    Row  Step  Floor  Touchline limit   Spare  High ball limit   Spare  View
+      1     0      0  roof at the eyes    400  roof at the eyes    400  clear
+      2   400    400  roof at the eyes      0  roof at the eyes      0  clear
+
+    The back row's floor is 400 mm above the pitch.
+    Every row is clear, and these steps make no lower stand that is.
+
+    """
+}
+
+test "eyes that are a millimetre above the roof are blocked" {
+  expect report_on(under_roof(2000, 1599)) == """
+    Row  Step  Floor  Touchline limit   Spare  High ball limit   Spare  View
+      1     0      0  roof at the eyes    399  roof at the eyes    399  clear
+      2   400    400  roof at the eyes     -1  roof at the eyes     -1  BLOCKED
+
+    Row 2's eyes are 1 mm above the roof.
+
+    The back row's floor is 400 mm above the pitch.
+    Blocked rows: 1 of 2. No choice of these steps clears all of rows 1 to 2.
+
+    """
+}
+
+test "where the eyes are straight above the roof edge, it's the edge that's named" {
+  expect report_on(under_roof(6000, 1500)) == """
+    Row  Step  Floor  Touchline limit  Spare  High ball limit  Spare  View
+      1     0      0  nothing              -  nothing              -  clear
+      2   400    400  roof edge         -100  roof edge         -100  BLOCKED
+
+    Row 2's line to the touchline is 100 mm above the roof edge.
+    Row 2's line to the high ball is 100 mm above the roof edge.
+    Row 2's eyes are 100 mm above the roof.
+
+    The back row's floor is 400 mm above the pitch.
+    Blocked rows: 1 of 2. No choice of these steps clears all of rows 1 to 2.
+
+    """
+}
+
+test "the sentence on a row's eyes follows its others, and a row in front of the roof has none" {
+  given = Profile { ..under_roof(5500, 1100), row_depths: [1000, 1000, 1000] }
+  expect report_on(given) == """
+    Row  Step  Floor  Touchline limit   Spare  High ball limit   Spare  View
+      1     0      0  nothing               -  nothing               -  clear
+      2   400    400  roof at the eyes   -500  roof at the eyes   -500  BLOCKED
+      3   400    800  roof at the eyes   -900  roof at the eyes   -900  BLOCKED
+
+    Row 2's line to the touchline is 367 mm above the roof edge.
+    Row 2's line to the high ball is 475 mm above the roof edge.
+    Row 2's eyes are 500 mm above the roof.
+    Row 3's line to the touchline is 472 mm above the roof edge.
+    Row 3's line to the high ball is 785 mm above the roof edge.
+    Row 3's eyes are 900 mm above the roof.
+
+    The back row's floor is 800 mm above the pitch.
+    Blocked rows: 2 of 3. No choice of these steps clears all of rows 1 to 2.
+
+    """
+}
+
+test "a line that slopes up from the eyes is closest to the roof at its edge" {
+  high_ball = HighBall { into_pitch: 20_000, height: 10_000 }
+  expect report_on(Profile { ..under_roof(3000, 5000), high_ball }) == """
+    Row  Step  Floor  Touchline limit   Spare  High ball limit  Spare  View
+      1     0      0  roof at the eyes   3800  roof edge         3096  clear
+      2   400    400  heads in row 1       43  roof edge         2430  clear
+
+    The back row's floor is 400 mm above the pitch.
+    Every row is clear, and these steps make no lower stand that is.
+
+    """
+}
+
+test "a level line is as close to the roof at the eyes as at the edge, and the edge is named" {
+  high_ball = HighBall { into_pitch: 6000, height: 1200 }
+  text = report_on(Profile { ..under_roof(2000, 1600), high_ball })
+  expect text.contains(
+    "  1     0      0  roof at the eyes    400  roof edge           400  clear\n"
   )
 }
