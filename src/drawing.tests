@@ -1,6 +1,9 @@
+import random
 import ./geometry { Length, PositiveLength, max_length }
+import ./model { model_eye, model_is_clear }
 import ./profile { HighBall, Profile, RoofEdge }
-import ./samples { fence, rail, terrace }
+import ./samples { Scale, fence, low_roof_profile, rail, steep_profile, terrace, varied_profile }
+import ./section { Cell, Section }
 import ./site { Site }
 
 // The picture above the ground, without its key.
@@ -41,4 +44,79 @@ test "the picture fits a terminal, however extreme the profile" {
 
   expect drawn.lines().size <= max_lines + sky_lines
   expect drawn.lines().all(line => line.size <= max_columns)
+}
+
+// The fence blocks rows 1 to 3, but not row 4. Row 1 is level with the pitch.
+test "a stand behind a fence" {
+  given = Profile {
+    front: 3000,
+    row_depths: [800, 800, 800, 800],
+    eye_height: 1200,
+    clearance: 90,
+    steps: [600],
+    railings: [fence(1500, 700)],
+    roof: none,
+    high_ball: HighBall { into_pitch: 20_000, height: 10_000 },
+  }
+
+  expect draw(Stand.lowest(Site(given))) == """
+                                                                               o
+
+
+    .....
+         .....                                                       X
+              ......
+                    .....
+                         .....
+                              ......                        X        ###########
+                                    .....                            ###########
+                                         ......                      ###########
+                                               ...X         ####################
+                                          ......            ####################
+                                    ......                  ####################
+                      |      .......                        ####################
+                      |......                     ##############################
+                 .....|                           ##############################
+          .......     |                           ##############################
+    ......            |                           ##############################
+    ^---------------------------------------------------------------------------
+
+    ^ touchline   # stand   | railing   = roof, from its edge
+    o clear eye   X blocked eye   . sight lines of row 1
+    Each character is 82 mm wide and 164 mm tall.
+
+    """
+}
+
+// Draws stands of every shape and size, and passes `check` each one's profile, floors and section.
+fn for_each_section(seed: u64, check: fn(Profile, [Length], Section)) {
+  var rng = random.new(seed)
+  for scale in Scale.all {
+    for _ in 0..3 {
+      profiles = [
+        varied_profile(edit rng, scale),
+        steep_profile(edit rng, scale),
+        low_roof_profile(edit rng, scale),
+        Profile { ..varied_profile(edit rng, scale), front_steps: [0] },
+      ]
+
+      for given in profiles {
+        stand = Stand.lowest(Site(given))
+        check(given, stand.floors, Section.read(draw(stand)))
+      }
+    }
+  }
+}
+
+test "each eye is drawn where it is, with its own row's verdict" (seed: u64) {
+  for_each_section(seed, (given, floors, drawn) => {
+    var clear = Set<Cell>(), blocked = Set<Cell>()
+    for row in 0..floors.size {
+      cell = drawn.cell_at(model_eye(given, floors, row))
+      if model_is_clear(given, floors, row) { clear.add(cell) } else { blocked.add(cell) }
+    }
+
+    expect drawn.cells_marked('X') == blocked
+    expect drawn.cells_marked('o') == clear.difference(blocked)
+  })
 }
