@@ -9,6 +9,13 @@ fn appears_above(eye: (Int, Int), thing: (Int, Int), target: (Int, Int)) -> Int 
   (thing.1 - eye.1) * (eye.0 - target.0) - (target.1 - eye.1) * (eye.0 - thing.0)
 }
 
+// The line's height at a distance is a weighted mean of its ends. This rounds it down and up.
+pub fn height_at(distance: Int, eye: (Int, Int), target: (Int, Int)) -> (Int, Int) {
+  total = eye.1 * (distance - target.0) + target.1 * (eye.0 - distance)
+  run = eye.0 - target.0
+  (total / run, (total + run - 1) / run)
+}
+
 pub fn model_eye(given: Profile, floors: [Length], row: Int) -> (Int, Int) {
   (
     given.front + given.row_depths[..row + 1].sum() - given.eye_from_back,

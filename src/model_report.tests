@@ -1,20 +1,13 @@
 // What the tool should say about a profile, worked out from README.md and NOTES.md. It shares
 // neither code nor definitions with the program or its proofs.
 import ./geometry { Length }
-import ./model { every_stand, model_eye, model_is_clear }
+import ./model { every_stand, height_at, model_eye, model_is_clear }
 import ./profile { Profile }
 
 type Kind = heads | railing | floor_edge | roof_edge | roof_at_eyes
 
 // `is_ahead` is true if it stays where it is when the row is raised.
 data Gap { kind: Kind, name: Text, spare: Int, is_ahead: Bool = true }
-
-// The line's height at a distance is a weighted mean of its ends. This rounds it down and up.
-fn height_at(distance: Int, eye: (Int, Int), target: (Int, Int)) -> (Int, Int) {
-  total = eye.1 * (distance - target.0) + target.1 * (eye.0 - distance)
-  run = eye.0 - target.0
-  (total / run, (total + run - 1) / run)
-}
 
 // All that the line passes, in the order that settles a tie.
 fn gaps(given: Profile, floors: [Length], row: Int, target: (Int, Int)) -> List<Gap> {
