@@ -13,6 +13,7 @@
 4. Every step of the stand is one that the club said it can build.
 5. If those steps can give everyone a clear view, the club gets such a stand, and no other has any row lower.
 6. A profile that's written as README.md describes, and keeps the rules below, is never refused.
+7. The section agrees with the table. Each eye shows its own row's verdict, both dotted lines belong to the row that the key names, and nothing is drawn that won't be built.
 
 ## Other rules
 - A row that no step lifts over what's in front takes the tallest step, and the rows behind it are still built and checked.

@@ -122,7 +122,7 @@ The proofs stop at the table's cells, which a library lines up, and at the text 
 
 ## What's only tested
 
-- The drawing, including that it doesn't panic.
+- The drawing, including that it doesn't panic. The tests read it back by its key, on drawn profiles. They check each eye's place and verdict, that both dotted lines are the named row's, and that floors, railings and the roof are drawn just where they'll be built.
 - The sentences that say why a row is blocked, and which limit is named in a tie.
 - That the JSON's names, defaults and ranges are the ones given here and in NOTES.md, and which railing names are allowed. Ranges and names are checked at run time, as each value is read.
 - The command line, that the profile comes from the file that it names, the wording of each refusal, and that a write which really fails is noticed.

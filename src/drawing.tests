@@ -142,3 +142,55 @@ test "both dotted lines are those of the row that the key names" (seed: u64) {
     expect drawn.cells_marked('.').difference(on_a_line) == Set<Cell>()
   })
 }
+
+// The cells from `front` to `back` that have some of what's above `bottom` and below `top`.
+fn cells_covered(drawn: Section, front: Int, back: Int, bottom: Int, top: Int) -> List<Cell> {
+  var cells = List<Cell>()
+  for line in 0..max_lines {
+    overlap = min(top, (line + 1) * drawn.cell_height) - max(bottom, line * drawn.cell_height)
+    if overlap <= 0 { continue }
+    for column in front / drawn.cell_width..=back / drawn.cell_width {
+      cells.push(Cell { column, line })
+    }
+  }
+
+  cells
+}
+
+// Only the cells in `built` have this mark, and each of them has it or one that's drawn over it.
+fn expect_drawn_as(drawn: Section, mark: Char, built: [Cell], drawn_over: Str) {
+  expect drawn.cells_marked(mark).difference(Set.of(built)) == Set<Cell>()
+  for cell in built {
+    expect drawn.mark(cell) == mark or drawn_over.char_list().has(drawn.mark(cell))
+  }
+}
+
+test "the floors, railings and roof are drawn where they'll be built, and nowhere else" (
+  seed: u64,
+) {
+  for_each_section(seed, (given, floors, drawn) => {
+    edges = List.filled_by(floors.size + 1, row => given.front + given.row_depths[..row].sum())
+    var stand = List<Cell>(), railings = List<Cell>(), roof = List<Cell>()
+    for row, floor in floors {
+      stand += cells_covered(drawn, edges[row], edges[row + 1], 0, floor)
+    }
+
+    for railing in given.railings {
+      (distance, base): (Int, Int) = match railing.row {
+        some(number) => (edges[number - 1], floors[number - 1])
+        none => (railing.distance else panic("it's on the ground"), 0)
+      }
+
+      railings += cells_covered(drawn, distance, distance, base, base + railing.height)
+    }
+
+    if given.roof is some(edge) {
+      back = max(edge.distance, edges[floors.size])
+      roof = cells_covered(drawn, edge.distance, back, edge.height, edge.height + 1)
+    }
+
+    expect_drawn_as(drawn, '#', stand, drawn_over: "|=oX")
+    expect_drawn_as(drawn, '|', railings, drawn_over: "=oX")
+    expect_drawn_as(drawn, '=', roof, drawn_over: "oX")
+  })
+}
