@@ -1,10 +1,7 @@
 # Notes
 
 ## Open questions
-- **Where is the clearance measured from?** SPEC.md gives an eye height but no head height. So it's measured straight up from the eye of each spectator in front, as a stadium's "C value" is, and has to include the top of the head. A clearance of 0 accepts a line through someone's eyes.
-- **Does the clearance apply to railings, floors and the roof?** SPEC.md asks for it only over the heads in front, so it doesn't. A line that exactly touches a railing's top, a floor's front edge or the roof edge is clear.
-- **Should the high ball's Spare count heads, railings and floors?** While that line is clear, the table shows only its gap at the roof edge, or "nothing", though it may pass closer to one of those. They always have at least the touchline's Spare, so it's the smaller of a row's two numbers that says how much room it has. The alternative is to name the tightest obstacle on that line too, which would often hide the gap at the roof.
-- **Does the club need a sunken front row, or a roof that reaches over the pitch?** Both are refused, since no length may be negative.
+None.
 
 ## Rules that always hold
 1. If my row is called clear, my lines to the touchline and the high ball clear every row in front by the required amount, and every railing, and never pass through the stand itself. A fraction of a millimetre short is short.
@@ -16,6 +13,9 @@
 7. The section agrees with the table. Each eye shows its own row's verdict, both dotted lines belong to the row that the key names, and nothing is drawn that won't be built.
 
 ## Other rules
+- Clearance is the C value, measured straight up from the eyes of each row in front. So it has to include the top of the head, and a clearance of 0 accepts a line through someone's eyes.
+- Clearance doesn't apply to railings, floors or the roof. A line that exactly touches one of them is clear.
+- A clear line to the high ball shows only the roof, or "nothing", even if it passes closer to heads, a railing or a floor. Those always have at least the touchline's Spare.
 - A row that no step lifts over what's in front takes the tallest step, and the rows behind it are still built and checked.
 - A row is raised to see the touchline even if the roof then hides its high ball, or is below its eyes.
 - Railings are solid, so nobody sees through or under one.
@@ -26,7 +26,7 @@
 - A railing has either a `distance` or a `row` that the stand has, and never both. Its name is one line of printable text that isn't blank.
 - There has to be a row, and a height in each of `steps` and `front_steps`.
 - Each row has to be deeper than `eye_from_back`, and `front` and `eye_height` can't be 0.
-- No length is negative, so the stand can't start below the pitch, and the roof can't reach past the touchline.
+- No length is negative, so a sunken front row is refused, and so is a roof that reaches past the touchline.
 - To keep the arithmetic exact, no length may pass 1,000 km. Nor may the stand's back edge, or the tallest step times the number of rows.
 - A profile with an unknown or repeated name is refused. So is a number with a point or an exponent, even `90.0`.
 - If two limits have the same whole millimetres to spare, they're named in the order heads, railing, floor edge, roof edge, roof at the eyes. Of two rows it's the nearer, and of two railings the one that's listed later.
