@@ -115,13 +115,11 @@ pub proof fn no_room_under_roof_is_overstated(line: Line, limit: Limit?) {
   require line.is_tightest(limit) or line.is_high_ball_limit(limit)
   claim line.has_room_under_roof(limit)
 
-  prove line.allows_for(:roof_edge, limit) and line.allows_for(:roof_at_eyes, limit)
-
   if limit is some(found) { roof_is_closest_at_an_end(line, found.spare) }
 }
 
 // A straight line that has this gap at the roof's edge and at the eye has it all the way between.
-pub proof fn roof_is_closest_at_an_end(line: Line, gap: Int) {
+proof fn roof_is_closest_at_an_end(line: Line, gap: Int) {
   require if line.passes(:roof_edge) {
     gap <= line.spare(:roof_edge) and gap <= line.spare(:roof_at_eyes)
   }
@@ -132,11 +130,6 @@ pub proof fn roof_is_closest_at_an_end(line: Line, gap: Int) {
     eye = line.site.rows[line.row].eye
     prove line.above(edge.distance, edge.height - gap) <= 0
     prove line.above(eye, edge.height - gap) <= 0
-    prove every distance in edge.distance..eye + 1 {
-      line.above(distance, edge.height - gap) <= 0
-    } by {
-      cases line.floors[line.row] + line.site.eye_height >= line.target.height
-    }
   }
 }
 

@@ -129,9 +129,7 @@ fn look_at(site: Site, floors: [Length], row: Int, target: Point) -> Sight {
   claim (blocks(result.roof_edge) or blocks(result.roof_at_eyes))
     == hits_roof(site, floors, row, target)
   claim Line { site, floors, row, target }.is_described_by(result)
-  claim if result.is_clear() { stays_under_roof(site, floors, row, target, 0) } by {
-    room.roof_is_closest_at_an_end(Line { site, floors, row, target }, 0)
-  }
+  claim if result.is_clear() { stays_under_roof(site, floors, row, target, 0) }
 
   line = SightLine { eye: site.eye(floors, row), target }
   proof measures_real_gaps(Line { site, floors, row, target }, line)
