@@ -18,7 +18,7 @@ expect_text() {
   grep -qF -- "$2" "$1" || { echo "expected '$2' in $1, but got: $(cat "$1")"; exit 1; }
 }
 
-# Prints a profile with this many rows, under a roof edge of this height.
+# Prints a profile with this many rows, under a roof of this height.
 profile() {
   depths=$(awk -v rows="$1" 'BEGIN { while (--rows) printf "800, "; print 800 }')
   cat <<END
@@ -39,10 +39,18 @@ expect_text out "Row 5's line to the high ball is 1 mm above the roof edge."
 expect_text out 'Blocked rows: 5 of 5.'
 
 # This is far larger than any real stand. Row 2249 is the first to need more than the tallest step.
-profile 10000 15000 > huge.json
+# The roof is above them all.
+profile 10000 12000000 > huge.json
 expect_exit 1 "$PROGRAM" huge.json
 expect_text out 'Blocked rows: 7752 of 10000. No choice of these steps clears all of rows 1 to 2249.'
 test "$(grep -c '  clear$' out)" = 2248
+
+# Under a lower roof, every row from row 30 back has its eyes above it.
+profile 10000 15000 > huge_low_roof.json
+expect_exit 1 "$PROGRAM" huge_low_roof.json
+expect_text out 'Blocked rows: 9971 of 10000. No choice of these steps clears all of rows 1 to 30.'
+test "$(grep -c '  clear$' out)" = 29
+test "$(grep -c 'eyes are [0-9]* mm above the roof\.$' out)" = 9971
 
 # A lost report mustn't pass for a verdict, whether it's short or too long for the output's buffer.
 # Here standard output is open only for reading, so every write fails.
