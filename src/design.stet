@@ -94,10 +94,15 @@ pub spec fn floor_before(floors: [Length], row: Int) -> Int {
 }
 
 pub spec fn available_steps(site: Site, row: Int) -> [Length] {
-  if row == 0 { site.front_steps } else { site.steps }
+  require 0 <= row < site.rows.size
+
+  if row == 0 { return site.front_steps }
+  if site.own_steps[row] is some(own) { own } else { site.steps }
 }
 
 pub spec fn uses_available_steps(site: Site, floors: [Length]) -> Bool {
+  require floors.size <= site.rows.size
+
   every row in 0..floors.size {
     available_steps(site, row).any(step => floors[row] == floor_before(floors, row) + step)
   }

@@ -1,4 +1,4 @@
-import ./profile { Profile }
+import ./profile { OwnSteps, Profile }
 import ./samples { fence, rail, terrace }
 
 fn floors_for(given: Profile) -> List<Length> { lowest_floors(Site(given)) }
@@ -31,4 +31,12 @@ test "a railing raises the row behind it, but not the row that it stands on" {
 test "a raised floor raises the row behind it" {
   raised = Profile { ..terrace(), front_steps: [6000], steps: [1560, 1800, 2000] }
   expect floors_for(raised)[..2] == [6000, 7800]
+}
+
+test "a row with its own steps takes the lowest of those that's enough, or the tallest" {
+  gangway = Profile { ..terrace(), own_steps: [OwnSteps { row: 2, steps: [450, 359, 420] }] }
+  expect floors_for(gangway) == [0, 420, 820]
+
+  too_low = Profile { ..terrace(), own_steps: [OwnSteps { row: 3, steps: [100, 200] }] }
+  expect floors_for(too_low) == [0, 360, 560]
 }

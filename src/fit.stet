@@ -15,6 +15,14 @@ spec fn steps_fit(given: Profile) -> Bool {
     and every step in given.steps { step * given.row_depths.size <= longest }
 }
 
+pub spec fn own_steps_fit(given: Profile) -> Bool {
+  every at, own in given.own_steps {
+    2 <= own.row <= given.row_depths.size
+      and (every earlier in 0..at { given.own_steps[earlier].row != own.row })
+      and every step in own.steps { step * given.row_depths.size <= longest }
+  }
+}
+
 pub spec fn railing_fits(railing: Railing, front: Int, row_count: Int) -> Bool {
   match (railing.distance, railing.row) {
     (some(distance), none) => 0 < distance <= front
@@ -24,7 +32,10 @@ pub spec fn railing_fits(railing: Railing, front: Int, row_count: Int) -> Bool {
 }
 
 pub spec fn fits_together(given: Profile) -> Bool {
-  rows_fit(given) and steps_fit(given) and every railing in given.railings {
-    railing_fits(railing, given.front, given.row_depths.size)
-  }
+  rows_fit(given)
+    and steps_fit(given)
+    and own_steps_fit(given)
+    and every railing in given.railings {
+      railing_fits(railing, given.front, given.row_depths.size)
+    }
 }

@@ -2,7 +2,9 @@
 import random
 import ./model { every_stand, model_is_clear }
 import ./profile { HighBall, Profile, RoofEdge }
-import ./samples { Scale, fence, low_roof_profile, rail, steep_profile, varied_profile }
+import ./samples {
+  Scale, fence, low_roof_profile, rail, steep_profile, varied_profile, with_gangways,
+}
 import ./view { view_from }
 
 // The lengths are tiny, so that lines often touch an obstacle or miss it by a fraction.
@@ -74,5 +76,15 @@ test "they also agree where the roof is at about the height of the eyes" (seed: 
   var rng = random.new(seed)
   for scale in Scale.all {
     for _ in 0..15 { _ = compare_with_search(low_roof_profile(edit rng, scale)) }
+  }
+}
+
+test "they also agree where some rows have their own steps" (seed: u64) {
+  var rng = random.new(seed)
+  for scale in Scale.all {
+    for _ in 0..15 {
+      given = varied_profile(edit rng, scale)
+      _ = compare_with_search(with_gangways(edit rng, scale, given))
+    }
   }
 }

@@ -3,11 +3,13 @@ import random
 import server/scenarios { CommandResult, run_command, start_command }
 import ./model_report { model_report, most_clear_rows }
 import ./profile { Profile }
-import ./samples { Scale, low_roof_profile, steep_profile, varied_profile }
+import ./samples { Scale, low_roof_profile, steep_profile, varied_profile, with_gangways }
 
 const club: Str = embed "../examples/club.json"
 const club_report: Str = embed "../examples/club.txt"
 const low_roof_report: Str = embed "../test/club_with_low_roof.txt"
+
+const cases = embed "../test/cases/"
 
 fn with_tool(scene: fn()) {
   scenarios.run(main, autostart: false, files: [("club.json", club)], scene)
@@ -59,6 +61,24 @@ test "a row whose eyes are above the roof is blocked" with scenarios {
   })
 }
 
+// Each has a profile and its whole output in test/cases/.
+table Case | exit_code: u8 {
+  gangway  | 0
+}
+
+fn case_file(name: Str) -> Text {
+  file = cases.first_where(found => found.0 == name) else panic("there's no {name}")
+  file.1.utf8_lossy()
+}
+
+test "the worked cases give their exact output" with scenarios {
+  worked = each(Case.all)
+  with_tool(() => {
+    expect run_command("-", input: case_file("{worked.name}.json"))
+      == CommandResult { exit_code: worked.exit_code, stdout: case_file("{worked.name}.txt") }
+  })
+}
+
 fn with_single_spaces(text: Str) -> Text {
   text.lines().map(line => "{line.words().list().join(" ")}\n").join("")
 }
@@ -87,6 +107,18 @@ test "the report and the exit code agree with a plain model" (seed: u64) with sc
   })
 }
 
+test "they also agree where some rows have their own steps" (seed: u64) with scenarios {
+  with_tool(() => {
+    var rng = random.new(seed)
+    for scale in Scale.all {
+      for _ in 0..3 {
+        given = varied_profile(edit rng, scale)
+        expect_model_output(with_gangways(edit rng, scale, given))
+      }
+    }
+  })
+}
+
 test "a profile that can't be used exits with 2, and says why" with scenarios {
   with_tool(() => {
     expect run_command("x") == refusal(`"x": no such file or folder`)
@@ -110,6 +142,26 @@ test "measurements that don't fit together are explained" with scenarios {
   with_tool(() => {
     input = club.replace(mistake.before, mistake.after)
     expect run_command("-", input: input) == refusal(mistake.message)
+  })
+}
+
+fn club_with(entry: Str) -> Text { club.replace(`"roof"`, "{entry}, \"roof\"") }
+
+table BadOwnSteps | entries: Str                                         | message: Str {
+  front           | `{"row": 1, "steps": [300]}`                         | "own_steps can't be for row 1, which uses front_steps"
+  zero            | `{"row": 0, "steps": [300]}`                         | "own_steps has row 0, which the stand doesn't have"
+  beyond          | `{"row": 9, "steps": [300]}`                         | "own_steps has row 9, which the stand doesn't have"
+  twice           | `{"row": 8, "steps": [1]}, {"row": 8, "steps": [1]}` | "own_steps has row 8 twice"
+  empty           | `{"row": 5, "steps": []}`                            | `"own_steps[0].steps": needs at least one height`
+  negative        | `{"row": 5, "steps": [-1]}`                          | `"own_steps[0].steps[0]": must be 0 to 1000000000`
+  tall            | `{"row": 5, "steps": [125000001]}`                   | "in own_steps, the tallest step times the number of rows is more than 1,000,000,000 mm"
+}
+
+test "own steps that break a rule are refused by name" with scenarios {
+  bad = each(BadOwnSteps.all)
+  with_tool(() => {
+    input = club_with("\"own_steps\": [{bad.entries}]")
+    expect run_command("-", input: input) == refusal(bad.message)
   })
 }
 

@@ -64,13 +64,21 @@ pub fn model_is_clear(given: Profile, floors: [Length], row: Int) -> Bool {
   true
 }
 
+pub fn model_steps(given: Profile, row: Int) -> List<Length> {
+  for own in given.own_steps {
+    if own.row == row + 1 { return own.steps }
+  }
+
+  if row == 0 { given.front_steps } else { given.steps }
+}
+
 pub fn every_stand(given: Profile) -> List<List<Length>> {
   var stands = List<List<Length>>()
   for step in given.front_steps { stands.push([step]) }
   for row in 1..given.row_depths.size {
     var longer = List<List<Length>>()
     for floors in stands {
-      for step in given.steps { longer.push(floors + [floors[row - 1] + step]) }
+      for step in model_steps(given, row) { longer.push(floors + [floors[row - 1] + step]) }
     }
 
     stands = longer

@@ -1,7 +1,7 @@
 // What the tool should say about a profile, worked out from README.md and NOTES.md. It shares
 // neither code nor definitions with the program or its proofs.
 import ./geometry { Length }
-import ./model { every_stand, height_at, model_eye, model_is_clear }
+import ./model { every_stand, height_at, model_eye, model_is_clear, model_steps }
 import ./profile { Profile }
 
 type Kind = heads | railing | floor_edge | roof_edge | roof_at_eyes
@@ -57,7 +57,7 @@ fn model_floors(given: Profile) -> List<Length> {
   for row in 0..given.row_depths.size {
     below = floors.last() else 0
     floors.push(0)
-    for step in (if row == 0 { given.front_steps } else { given.steps }).sorted() {
+    for step in model_steps(given, row).sorted() {
       floors[row] = below + step
       if gaps(given, floors, row, (0, 0)).all(gap => gap.spare >= 0 or not gap.is_ahead) { break }
     }

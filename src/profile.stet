@@ -20,10 +20,14 @@ pub data Profile {
   clearance: Length,
   front_steps: Steps = [0],  // from the pitch up to the first row
   steps: Steps,              // from each row up to the next
+  own_steps: List<OwnSteps> = [],
   railings: List<Railing> = [],
   roof: RoofEdge?,
   high_ball: HighBall,
 }
+
+// The step up to `row`, counted from 1, comes from these in place of the profile's `steps`.
+pub data OwnSteps { row: Int, steps: Steps }
 
 // A railing stands either on the ground at `distance`, or on the front edge of `row`, counted
 // from 1.

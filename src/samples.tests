@@ -1,7 +1,7 @@
 // Profiles that several modules' tests share.
 import random
 import ./geometry { Length, PositiveLength }
-import ./profile { HighBall, Profile, Railing, RoofEdge }
+import ./profile { HighBall, OwnSteps, Profile, Railing, RoofEdge }
 
 // Three open rows, with eyes 5, 6 and 7 m from the touchline, for sums that can be done by hand.
 pub fn terrace() -> Profile {
@@ -95,4 +95,17 @@ pub fn low_roof_profile(edit rng: random.Rng, scale: Scale) -> Profile {
     },
     high_ball: HighBall { ..given.high_ball, height: scale.draw(edit rng, 0, 8) },
   }
+}
+
+// The same profile, but about a quarter of the rows behind the first have steps of their own.
+pub fn with_gangways(edit rng: random.Rng, scale: Scale, given: Profile) -> Profile {
+  var own_steps = List<OwnSteps>()
+  for row in 2..=given.row_depths.size {
+    if rng.below(4) > 0 { continue }
+    steps = List.filled_by(1 + rng.below(3), _ => scale.draw(edit rng, 0, 8))
+    own_steps.push(OwnSteps { row, steps })
+  }
+
+  rng.shuffle(edit own_steps)
+  Profile { ..given, own_steps }
 }

@@ -1,7 +1,7 @@
 // Everything about a stand that's known before its heights are chosen.
-import ./fit { fits_together, railing_fits, rows_fit }
+import ./fit { fits_together, own_steps_fit, railing_fits, rows_fit }
 import ./geometry { Length, Point, PositiveLength, max_length }
-import ./profile { Name, Profile, Steps }
+import ./profile { Name, OwnSteps, Profile, Steps }
 
 // The distances of a row's two edges and its spectators' eyes.
 pub data Row { front: PositiveLength, eye: PositiveLength, back: PositiveLength }
@@ -16,6 +16,7 @@ pub type Site {
   pub readonly clearance: Length,
   pub readonly front_steps: Steps,
   pub readonly steps: Steps,
+  pub readonly own_steps: List<Steps?>,  // for each row
   pub readonly railings: List<Railing>,
   pub readonly roof: Point?,
   pub readonly high_ball: Point,
@@ -24,12 +25,21 @@ pub type Site {
   claim every railing in @railings { is_placed(railing, @rows) }
   claim every step in @front_steps { step * @rows.size <= max_length }
   claim every step in @steps { step * @rows.size <= max_length }
+  claim @own_steps.size == @rows.size and are_low_enough(@own_steps)
   claim @high_ball.distance <= 0
   claim if @roof is some(edge) { edge.distance >= 0 }
 
 pub spec fn are_in_order(rows: [Row]) -> Bool {
   every row in 0..rows.size {
     every ahead in 0..row { rows[ahead].back <= rows[row].front }
+  }
+}
+
+pub spec fn are_low_enough(own_steps: [Steps?]) -> Bool {
+  every own in own_steps {
+    if own is some(steps) {
+      every step in steps { step * own_steps.size <= max_length }
+    }
   }
 }
 
@@ -48,6 +58,10 @@ pub type Misfit =
   | railing_needs_one_place(Name)
   | railing_on_missing_row(Name)
   | railing_under_stand(Name)
+  | own_steps_for_front_row
+  | own_steps_for_missing_row(number: Int)
+  | own_steps_repeated(number: Int)
+  | own_steps_too_tall
 
 pub fn Misfit.message(self) -> Text {
   limit = "{max_length.with_commas()} mm"
@@ -58,6 +72,11 @@ pub fn Misfit.message(self) -> Text {
     :railing_needs_one_place(name) => "railing \"{name}\" needs a distance or a row, but not both"
     :railing_on_missing_row(name) => "railing \"{name}\" is on a row that the stand doesn't have"
     :railing_under_stand(name) => "railing \"{name}\" is behind the stand's front, so give its row"
+    :own_steps_for_front_row => "own_steps can't be for row 1, which uses front_steps"
+    :own_steps_for_missing_row(number) => "own_steps has row {number}, which the stand doesn't have"
+    :own_steps_repeated(number) => "own_steps has row {number} twice"
+    :own_steps_too_tall =>
+      "in own_steps, the tallest step times the number of rows is more than {limit}"
   }
 }
 
@@ -74,6 +93,7 @@ pub fn Site.new(given: Profile) -> Site {
       and result.clearance == given.clearance
       and result.front_steps == given.front_steps
       and result.steps == given.steps
+      and has_given_steps(result.own_steps, given.own_steps)
       and result.high_ball.distance == -given.high_ball.into_pitch
       and result.high_ball.height == given.high_ball.height
   }
@@ -104,6 +124,7 @@ pub fn Site.new(given: Profile) -> Site {
     clearance: given.clearance,
     front_steps: given.front_steps,
     steps: given.steps,
+    own_steps: own_steps_by_row(given),
     railings,
     roof: given.roof.map(edge => Point { distance: edge.distance, height: edge.height }),
     high_ball: Point { distance: -given.high_ball.into_pitch, height: given.high_ball.height },
@@ -125,6 +146,18 @@ pub spec fn is_as_given(railing: Railing, given: profile.Railing) -> Bool {
   }
 }
 
+// Each row that's named has its list, and no other row has one.
+pub spec fn has_given_steps(own_steps: [Steps?], given: [OwnSteps]) -> Bool {
+  (every own in given {
+    1 <= own.row <= own_steps.size and own_steps[own.row - 1] == own.steps
+  })
+    and every row, steps in own_steps {
+      if steps is not none {
+        any own in given { own.row == row + 1 }
+      }
+    }
+}
+
 fn lay_out_rows(given: Profile) -> List<Row> {
   claim succeeds == rows_fit(given)
   claim if succeeds {
@@ -141,6 +174,27 @@ fn lay_out_rows(given: Profile) -> List<Row> {
   }
 
   rows
+}
+
+fn own_steps_by_row(given: Profile) -> List<Steps?> {
+  claim succeeds == own_steps_fit(given)
+  claim if succeeds {
+    result.size == given.row_depths.size
+      and has_given_steps(result, given.own_steps)
+      and are_low_enough(result)
+  }
+
+  rows = given.row_depths.size
+  var by_row: List<Steps?> = List.filled(rows, none)
+  for own in given.own_steps {
+    if own.row == 1 { fail Misfit.own_steps_for_front_row }
+    if own.row < 1 or own.row > rows { fail Misfit.own_steps_for_missing_row(own.row) }
+    if by_row[own.row - 1] is not none { fail Misfit.own_steps_repeated(own.row) }
+    if own.steps.any(step => step > max_length / rows) { fail Misfit.own_steps_too_tall }
+    by_row[own.row - 1] = own.steps
+  }
+
+  by_row
 }
 
 fn place_railing(given: profile.Railing, rows: [Row]) -> Railing {
@@ -164,7 +218,10 @@ fn place_railing(given: profile.Railing, rows: [Row]) -> Railing {
 
 // The heights that are available for the step up to this row.
 pub fn Site.steps_to(self, row: Int) -> [Length] {
-  if row == 0 { @front_steps } else { @steps }
+  require 0 <= row < @rows.size
+
+  if row == 0 { return @front_steps }
+  if @own_steps[row] is some(own) { own } else { @steps }
 }
 
 // In these four, `floors` has to reach as far back as the row that's asked about.
