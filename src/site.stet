@@ -224,6 +224,13 @@ pub fn Site.steps_to(self, row: Int) -> [Length] {
   if @own_steps[row] is some(own) { own } else { @steps }
 }
 
+// Whether this row's step comes from `steps`, and so belongs to a run.
+pub fn Site.shares_steps(self, row: Int) -> Bool {
+  require 0 <= row < @rows.size
+
+  row > 0 and @own_steps[row] is none
+}
+
 // In these four, `floors` has to reach as far back as the row that's asked about.
 pub fn Site.eye(self, floors: [Length], row: Int) -> Point {
   require 0 <= row < floors.size <= @rows.size

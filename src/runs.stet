@@ -1,0 +1,44 @@
+// Runs of equal steps. Row 1 and rows with their own steps belong to no run, and don't end one.
+import ./design { floor_before }
+import ./geometry { Length }
+import ./site { Site }
+
+// Its rows are indexes. `count` leaves out any rows between them that have their own steps.
+pub data Run { first_row: Size, last_row: Size, step: Int, count: Size }
+
+// `floors` may stop short of the back row.
+pub fn runs_in(site: Site, floors: [Length]) -> List<Run> {
+  require floors.size <= site.rows.size
+  claim result.map(run => run.step) == run_steps(site, floors)
+
+  var runs = List<Run>()
+  for row in 0..floors.size {
+    if not site.shares_steps(row) { continue }
+    step = floors[row] - floors[row - 1]
+    if edit runs.last() is some(run) and run.step == step {
+      run.last_row = row
+      run.count += 1
+    } else {
+      runs.push(Run { first_row: row, last_row: row, step, count: 1 })
+    }
+  }
+
+  runs
+}
+
+pub spec fn is_in_a_run(site: Site, row: Int) -> Bool {
+  require 0 <= row < site.rows.size
+
+  row > 0 and site.own_steps[row] is none
+}
+
+// The step of each run, from the front.
+pub spec fn run_steps(site: Site, floors: [Length]) -> [Int] {
+  require floors.size <= site.rows.size
+
+  if floors.size == 0 { return [] }
+  row = floors.size - 1
+  ahead = run_steps(site, floors[..row])
+  step = floors[row] - floor_before(floors, row)
+  if is_in_a_run(site, row) and ahead.last() != step { ahead + [step] } else { ahead }
+}
