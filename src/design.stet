@@ -52,7 +52,7 @@ fn next_floor(site: Site, floors: [Length]) -> Int {
 }
 
 // The lowest eye from which the row behind `floors` sees the touchline over everything in front.
-fn lowest_eye(site: Site, floors: [Length]) -> Int {
+pub fn lowest_eye(site: Site, floors: [Length]) -> Int {
   require floors.size < site.rows.size
   claim every eye: Int {
     if eye >= 0 { (eye >= result) == is_high_enough(site, floors, eye) }

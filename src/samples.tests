@@ -109,3 +109,14 @@ pub fn with_gangways(edit rng: random.Rng, scale: Scale, given: Profile) -> Prof
   rng.shuffle(edit own_steps)
   Profile { ..given, own_steps }
 }
+
+// A profile of any of these kinds.
+pub fn any_profile(edit rng: random.Rng, scale: Scale) -> Profile {
+  given = match rng.below(4) {
+    0 => steep_profile(edit rng, scale)
+    1 => low_roof_profile(edit rng, scale)
+    else => varied_profile(edit rng, scale)
+  }
+
+  with_gangways(edit rng, scale, given)
+}
