@@ -120,3 +120,28 @@ pub fn any_profile(edit rng: random.Rng, scale: Scale) -> Profile {
 
   with_gangways(edit rng, scale, given)
 }
+
+// Four to seven rows, with steps close to what they need, so that each extra run is likely to save
+// some height, and stands often tie. The steps may be repeated, and some rows have their own.
+pub fn close_steps_profile(edit rng: random.Rng) -> Profile {
+  rows = 4 + rng.below(4)
+  var own_steps = List<OwnSteps>()
+  for row in 2..=rows {
+    if rng.below(6) > 0 { continue }
+    own_steps.push(OwnSteps { row, steps: List.filled_by(2, _ => 4 + rng.below(8)) })
+  }
+
+  roof = RoofEdge { distance: rng.below(60), height: 35 + rng.below(30) }
+  Profile {
+    front: 35 + rng.below(15),
+    row_depths: List.filled_by(rows, _ => 5 + rng.below(8)),
+    eye_height: 12,
+    clearance: 1,
+    front_steps: List.filled_by(2, _ => rng.below(4)),
+    steps: List.filled_by(3 + rng.below(3), _ => 2 + rng.below(7)),
+    own_steps,
+    railings: [fence(30, rng.below(10)), rail(1 + rng.below(rows), rng.below(10))],
+    roof: if rng.below(3) == 0 { roof } else { none },
+    high_ball: HighBall { into_pitch: 100, height: rng.below(80) },
+  }
+}
