@@ -32,7 +32,7 @@ pub fn lowest_floors(site: Site) -> List<Length> {
 }
 
 // The height of the floor of the row behind `floors`.
-fn next_floor(site: Site, floors: [Length]) -> Int {
+pub fn next_floor(site: Site, floors: [Length]) -> Int {
   require floors.size < site.rows.size
 
   spec below = floor_before(floors, floors.size)

@@ -2,6 +2,7 @@
 // neither code nor definitions with the program or its proofs.
 import ./geometry { Length }
 import ./model { every_stand, height_at, model_eye, model_is_clear, model_steps }
+import ./model_runs { best_front, clear_fronts, is_skipped, model_runs }
 import ./profile { Profile }
 
 type Kind = heads | railing | floor_edge | roof_edge | roof_at_eyes
@@ -51,16 +52,40 @@ fn gaps(given: Profile, floors: [Length], row: Int, target: (Int, Int)) -> List<
   found
 }
 
-// Tries each row's steps from the lowest, and is left with the tallest if none is enough.
-fn model_floors(given: Profile) -> List<Length> {
-  var floors = List<Length>()
-  for row in 0..given.row_depths.size {
+fn sees_over_front(given: Profile, floors: [Length], row: Int) -> Bool {
+  gaps(given, floors, row, (0, 0)).all(gap => gap.spare >= 0 or not gap.is_ahead)
+}
+
+// Adds the rows behind `front`. It tries each row's steps from the lowest, and is left with the
+// tallest if none is enough.
+fn model_floors(given: Profile, front: [Length]) -> List<Length> {
+  var floors = copy front
+  for row in front.size..given.row_depths.size {
     below = floors.last() else 0
     floors.push(0)
     for step in model_steps(given, row).sorted() {
       floors[row] = below + step
-      if gaps(given, floors, row, (0, 0)).all(gap => gap.spare >= 0 or not gap.is_ahead) { break }
+      if sees_over_front(given, floors, row) { break }
     }
+  }
+
+  floors
+}
+
+pub fn model_floors_within(given: Profile, limit: Int) -> List<Length> {
+  front = best_front(given, clear_fronts(given), limit)
+  runs = model_runs(given, front)
+  var steps = given.steps.sorted()
+  if runs.size == limit {
+    row = runs[limit - 1][0]
+    steps = [front[row] - front[row - 1]]
+  }
+
+  var floors = List<Length>()
+  for step in steps {
+    floors = model_floors(Profile { ..given, steps: [step] }, front)
+    behind = List.filled_by(floors.size, row => row).filter(row => row >= front.size)
+    if behind.all(row => is_skipped(given, row) or sees_over_front(given, floors, row)) { break }
   }
 
   floors
@@ -94,7 +119,7 @@ pub fn most_clear_rows(given: Profile) -> Int {
 
 // All that follows the drawing, with single spaces between the table's columns.
 pub fn model_report(given: Profile) -> Text {
-  floors = model_floors(given)
+  floors = model_floors(given, [])
   rows = floors.size
   var lines = "Row Step Floor Touchline limit Spare High ball limit Spare View\n"
   var sentences = "", blocked = 0

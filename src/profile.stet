@@ -5,6 +5,7 @@ import ./geometry { Length, PositiveLength }
 
 pub type Depths = List<PositiveLength> where it.size > 0, "needs at least one row"
 pub type Steps = List<Length> where it.size > 0, "needs at least one height"
+pub type RunLimit = Int where 1 <= it <= 20
 
 pub type Name = Text where is_name(it), "must be one line of printable text"
 
