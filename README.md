@@ -87,6 +87,7 @@ Lengths are whole millimetres. A `distance` runs from the touchline toward the s
 | `front_steps` | The heights that the first row's floor may have. It's `[0]` by default. |
 | `steps` | The heights available from one row to the next. Each may be used any number of times. |
 | `own_steps` | Optional, for a gangway. With `[{"row": 5, "steps": [600, 750]}]`, the step up to row 5 comes from that list in place of `steps`. |
+| `max_runs` | Optional, from 1 to 20. The most runs of equal steps that the stand may have. |
 | `railings` | Optional. Each stands on the ground at a `distance`, or on the front edge of a `row`, counted from 1. Its `height` is above what it stands on. |
 | `roof` | Optional. The underside of its front edge, with its `height` above the pitch. The underside runs back from there at the same height, over the whole stand. |
 | `high_ball` | How far the ball is beyond the touchline, and how high. |

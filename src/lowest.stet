@@ -3,7 +3,9 @@ import ./design {
   floor_before, is_high_enough, lowest_floors, takes_lowest_step, uses_available_steps,
 }
 import ./geometry { Length, Point, touchline }
-import ./meaning { clears, is_choice, no_choice_clears, no_clear_choice_is_lower }
+import ./meaning {
+  clears, is_choice, no_back_row_is_lower, no_choice_clears, no_clear_choice_is_lower,
+}
 import ./site { Site }
 import ./stand { Stand }
 import ./visibility {
@@ -24,11 +26,21 @@ pub proof fn no_clear_stand_is_lower(site: Site, other: [Length], count: Int) {
 // What the closing sentences say about other choices of steps is true of any Stand.
 pub proof fn no_choice_does_better(stand: Stand, count: Int) {
   require 0 <= count <= stand.floors.size
-  claim if not clears(stand.site, stand.floors, count) { no_choice_clears(stand.site, count) }
-  claim if count == stand.floors.size { no_clear_choice_is_lower(stand.site, stand.floors) }
+  claim if not clears(stand.site, stand.floors, count) {
+    no_choice_clears(stand.site, stand.max_runs, count)
+  }
+
+  claim if count == stand.floors.size {
+    match stand.max_runs {
+      some(limit) => no_back_row_is_lower(stand.site, limit, stand.floors)
+      none => no_clear_choice_is_lower(stand.site, stand.floors)
+    }
+  }
 
   prove every other: List<Length> {
-    if is_choice(stand.site, other) and clears(stand.site, other, count) {
+    if stand.max_runs is none
+        and is_choice(stand.site, none, other)
+        and clears(stand.site, other, count) {
       clears(stand.site, stand.floors, count)
         and every row in 0..count { stand.floors[row] <= other[row] }
     }

@@ -10,7 +10,7 @@ import ./drawing
 import ./fit { fits_together }
 import ./lowest { no_choice_does_better }
 import ./meaning { clears, no_choice_clears }
-import ./profile
+import ./profile { RunLimit }
 import ./report
 import ./site { Misfit, Site }
 import ./stand { Stand }
@@ -22,9 +22,15 @@ data Options {
 
 Options is cli.Cli { profile as "PROFILE" }
 
-fn read_site(file: cli.FileOrDash) -> Site {
+// What a profile asks for.
+data Request { site: Site, max_runs: RunLimit? }
+
+fn read_request(file: cli.FileOrDash) -> Request {
   claim if succeeds {
-    any io.Reader.read_all(_, _) returned source { result == Site(profile.parse(source)) }
+    any io.Reader.read_all(_, _) returned source {
+      result.site == Site(profile.parse(source))
+        and result.max_runs == profile.parse(source).max_runs
+    }
   }
 
   // Once a profile has been read, only the rules can refuse it.
@@ -33,7 +39,8 @@ fn read_site(file: cli.FileOrDash) -> Site {
   }
 
   reader = io.reader_or_stdin(file.path())
-  Site(profile.parse(reader.read_all()))
+  written = profile.parse(reader.read_all())
+  Request { site: Site(written), max_runs: written.max_runs }
 }
 
 fn report_error(exit_code: u8, message: Str) -> u8 {
@@ -41,8 +48,8 @@ fn report_error(exit_code: u8, message: Str) -> u8 {
 }
 
 // Returns the exit code.
-fn print_lowest_stand(given: Site) -> u8 {
-  spec stand = Stand.lowest(given)
+fn print_lowest_stand(given: Request) -> u8 {
+  spec stand = Stand.lowest(given.site, given.max_runs)
 
   // Unless the output was lost, it's this site's section and report.
   claim result == 0 or result == 1 or result == 3
@@ -51,37 +58,40 @@ fn print_lowest_stand(given: Site) -> u8 {
     io.printed() == "{drawing.draw(stand)}\n{report.describe(stand)}".bytes
   }
 
-  // 0 means that every row of the printed stand is clear, and 1 that no stand would be.
-  claim if result == 0 { clears(given, stand.floors, given.rows.size) }
-  claim if result == 1 { no_choice_clears(given, given.rows.size) }
+  // 0 means that every row of the printed stand is clear, and 1 that no stand within any limit on
+  // runs would be.
+  claim if result == 0 { clears(given.site, stand.floors, given.site.rows.size) }
+  claim if result == 1 {
+    no_choice_clears(given.site, given.max_runs, given.site.rows.size)
+  }
 
-  lowest = Stand.lowest(given)
+  lowest = Stand.lowest(given.site, given.max_runs)
   io.with_stdout(add => add("{drawing.draw(lowest)}\n{report.describe(lowest)}")) catch e {
     return report_error(3, "the output is incomplete: {e}")
   }
 
-  proof no_choice_does_better(lowest, given.rows.size)
+  proof no_choice_does_better(lowest, given.site.rows.size)
   if lowest.is_clear() { 0 } else { 1 }
 }
 
 fn main() -> u8 {
   // Unless the command line is wrong or asks for help, a profile is read.
-  claim cli.read failed _ or read_site called
-  claim if read_site failed _ { result == 2 }
+  claim cli.read failed _ or read_request called
+  claim if read_request failed _ { result == 2 }
 
   // The profile that was read decides all that's printed, and the exit code.
   claim before print_lowest_stand(printed) {
-    any read_site(_) returned given { printed == given }
+    any read_request(_) returned given { printed == given }
   }
 
-  claim after read_site(_) returned _ { print_lowest_stand called }
+  claim after read_request(_) returned _ { print_lowest_stand called }
   claim every print_lowest_stand(_) returned exit_code { result == exit_code }
 
   claim print_lowest_stand.calls.size <= 1
   claim never uses Stdout except [print_lowest_stand, cli.read, cli.report]
 
   options = cli.read<Options>("sightline") catch e { return cli.report(e) }
-  given = read_site(options.profile) catch e {
+  given = read_request(options.profile) catch e {
     return match e {
       io.Error(reason) => report_error(2, "{reason}")
       json.Error(reason) => report_error(2, "{reason}")

@@ -3,7 +3,10 @@ import random
 import server/scenarios { CommandResult, run_command, start_command }
 import ./model_report { model_report, most_clear_rows }
 import ./profile { Profile }
-import ./samples { Scale, low_roof_profile, steep_profile, varied_profile, with_gangways }
+import ./samples {
+  Scale, any_profile, close_steps_profile, low_roof_profile, steep_profile, varied_profile,
+  with_gangways,
+}
 
 const club: Str = embed "../examples/club.json"
 const club_report: Str = embed "../examples/club.txt"
@@ -119,6 +122,17 @@ test "they also agree where some rows have their own steps" (seed: u64) with sce
   })
 }
 
+test "they also agree with a limit on runs" (seed: u64) with scenarios {
+  with_tool(() => {
+    var rng = random.new(seed)
+    for scale in Scale.all {
+      for given in [any_profile(edit rng, scale), close_steps_profile(edit rng)] {
+        expect_model_output(Profile { ..given, max_runs: 1 + rng.below(4) })
+      }
+    }
+  })
+}
+
 test "a profile that can't be used exits with 2, and says why" with scenarios {
   with_tool(() => {
     expect run_command("x") == refusal(`"x": no such file or folder`)
@@ -162,6 +176,19 @@ test "own steps that break a rule are refused by name" with scenarios {
   with_tool(() => {
     input = club_with("\"own_steps\": [{bad.entries}]")
     expect run_command("-", input: input) == refusal(bad.message)
+  })
+}
+
+test "the limit on runs is from 1 to 20" with scenarios {
+  with_tool(() => {
+    for limit in [1, 20] {
+      expect run_command("-", input: club_with("\"max_runs\": {limit}")).stderr == ""
+    }
+
+    for limit in [-1, 0, 21] {
+      expect run_command("-", input: club_with("\"max_runs\": {limit}"))
+        == refusal(`"max_runs": must be 1 to 20`)
+    }
   })
 }
 

@@ -2,6 +2,8 @@
 // they call none of the code that they judge.
 import ./design { floor_before, uses_available_steps }
 import ./geometry { Length, touchline }
+import ./profile { RunLimit }
+import ./runs { run_steps }
 import ./site { Site }
 import ./stand { Stand }
 import ./view { Limit, Obstacle }
@@ -57,17 +59,25 @@ pub spec fn is_true_summary(stand: Stand, text: Str) -> Bool {
   rows = site.rows.size
   height = "The back row's floor is {stand.floors[rows - 1]} mm above the pitch.\n"
   if clears(site, stand.floors, rows) {
-    return text == height + "Every row is clear, and these steps make no lower stand that is.\n"
-      and no_clear_choice_is_lower(site, stand.floors)
+    return if stand.max_runs is some(limit) {
+      text
+          == height
+            + "Every row is clear, and within the limit on runs no clear stand has a lower back row.\n"
+        and no_back_row_is_lower(site, limit, stand.floors)
+    } else {
+      text == height + "Every row is clear, and these steps make no lower stand that is.\n"
+        and no_clear_choice_is_lower(site, stand.floors)
+    }
   }
 
   blocked = range_list(0, rows).count(row => not has_clear_view(site, stand.floors, row))
+  opening = if stand.max_runs is none { "No" } else { "Within the limit on runs, no" }
   any count in 1..=rows {
     hopeless = if count == 1 { "row 1" } else { "all of rows 1 to {count}" }
     text
         == height
-          + "Blocked rows: {blocked} of {rows}. No choice of these steps clears {hopeless}.\n"
-      and no_choice_clears(site, count)
+          + "Blocked rows: {blocked} of {rows}. {opening} choice of these steps clears {hopeless}.\n"
+      and no_choice_clears(site, stand.max_runs, count)
       and clears(site, stand.floors, count - 1)
   }
 }
@@ -79,22 +89,37 @@ pub spec fn clears(site: Site, floors: [Length], count: Int) -> Bool {
   every row in 0..count { has_clear_view(site, floors, row) }
 }
 
-pub spec fn is_choice(site: Site, floors: [Length]) -> Bool {
-  floors.size == site.rows.size and uses_available_steps(site, floors)
+// A whole stand, with each step from its row's list, and no more runs than are allowed.
+pub spec fn is_choice(site: Site, max_runs: RunLimit?, floors: [Length]) -> Bool {
+  floors.size == site.rows.size
+    and uses_available_steps(site, floors)
+    and if max_runs is some(limit) { run_steps(site, floors).size <= limit }
 }
 
-pub spec fn no_choice_clears(site: Site, count: Int) -> Bool {
+pub spec fn no_choice_clears(site: Site, max_runs: RunLimit?, count: Int) -> Bool {
   require count <= site.rows.size
 
-  every other: List<Length> { not (is_choice(site, other) and clears(site, other, count)) }
+  every other: List<Length> {
+    not (is_choice(site, max_runs, other) and clears(site, other, count))
+  }
 }
 
 pub spec fn no_clear_choice_is_lower(site: Site, floors: [Length]) -> Bool {
   require floors.size == site.rows.size
 
   every other: List<Length> {
-    if is_choice(site, other) and clears(site, other, other.size) {
+    if is_choice(site, none, other) and clears(site, other, other.size) {
       every row in 0..floors.size { floors[row] <= other[row] }
+    }
+  }
+}
+
+pub spec fn no_back_row_is_lower(site: Site, max_runs: RunLimit, floors: [Length]) -> Bool {
+  require floors.size == site.rows.size
+
+  every other: List<Length> {
+    if is_choice(site, max_runs, other) and clears(site, other, other.size) {
+      floors[floors.size - 1] <= other[floors.size - 1]
     }
   }
 }

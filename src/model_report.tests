@@ -107,8 +107,10 @@ fn faults(found: [Gap], subject: Str) -> Text {
   text
 }
 
-// The most rows from the front that any stand at all gives a clear view.
+// The most rows from the front that any stand that's allowed gives a clear view.
 pub fn most_clear_rows(given: Profile) -> Int {
+  if given.max_runs is some(limit) { return best_front(given, clear_fronts(given), limit).size }
+
   counts = every_stand(given).map(floors => {
     verdicts = List.filled_by(floors.size, row => model_is_clear(given, floors, row))
     verdicts.find(false) else floors.size
@@ -117,9 +119,17 @@ pub fn most_clear_rows(given: Profile) -> Int {
   counts.max() else panic("there's always a stand")
 }
 
+fn chosen_floors(given: Profile) -> List<Length> {
+  if given.max_runs is some(limit) {
+    model_floors_within(given, limit)
+  } else {
+    model_floors(given, [])
+  }
+}
+
 // All that follows the drawing, with single spaces between the table's columns.
 pub fn model_report(given: Profile) -> Text {
-  floors = model_floors(given, [])
+  floors = chosen_floors(given)
   rows = floors.size
   var lines = "Row Step Floor Touchline limit Spare High ball limit Spare View\n"
   var sentences = "", blocked = 0
@@ -142,14 +152,20 @@ pub fn model_report(given: Profile) -> Text {
 
   if blocked > 0 { sentences += "\n" }
   height = "The back row's floor is {floors[rows - 1]} mm above the pitch."
-  "{lines}\n{sentences}{height}\n{conclusion(rows, blocked, most_clear_rows(given))}\n"
+  "{lines}\n{sentences}{height}\n{conclusion(given, blocked)}\n"
 }
 
-fn conclusion(rows: Int, blocked: Int, most_clear: Int) -> Text {
+fn conclusion(given: Profile, blocked: Int) -> Text {
+  (rows, most_clear) = (given.row_depths.size, most_clear_rows(given))
+  if most_clear == rows and given.max_runs is not none {
+    return "Every row is clear, and within the limit on runs no clear stand has a lower back row."
+  }
+
   if most_clear == rows {
     return "Every row is clear, and these steps make no lower stand that is."
   }
 
   hopeless = if most_clear == 0 { "row 1" } else { "all of rows 1 to {most_clear + 1}" }
-  "Blocked rows: {blocked} of {rows}. No choice of these steps clears {hopeless}."
+  opening = if given.max_runs is none { "No" } else { "Within the limit on runs, no" }
+  "Blocked rows: {blocked} of {rows}. {opening} choice of these steps clears {hopeless}."
 }

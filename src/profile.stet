@@ -22,6 +22,7 @@ pub data Profile {
   front_steps: Steps = [0],  // from the pitch up to the first row
   steps: Steps,              // from each row up to the next
   own_steps: List<OwnSteps> = [],
+  max_runs: RunLimit? = none,
   railings: List<Railing> = [],
   roof: RoofEdge?,
   high_ball: HighBall,

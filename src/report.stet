@@ -119,11 +119,19 @@ fn summary(stand: Stand) -> Text {
   rows = stand.floors.size
   proof no_choice_does_better(stand, rows)
   height = "The back row's floor is {stand.floors[rows - 1]} mm above the pitch.\n"
-  first_blocked = stand.first_blocked_row()
-    else return "{height}Every row is clear, and these steps make no lower stand that is.\n"
+  first_blocked = stand.first_blocked_row() else {
+    best = if stand.max_runs is none {
+      "these steps make no lower stand that is"
+    } else {
+      "within the limit on runs no clear stand has a lower back row"
+    }
+
+    return "{height}Every row is clear, and {best}.\n"
+  }
 
   proof no_choice_does_better(stand, first_blocked + 1)
   blocked = stand.blocked_count()
   hopeless = if first_blocked == 0 { "row 1" } else { "all of rows 1 to {first_blocked + 1}" }
-  "{height}Blocked rows: {blocked} of {rows}. No choice of these steps clears {hopeless}.\n"
+  opening = if stand.max_runs is none { "No" } else { "Within the limit on runs, no" }
+  "{height}Blocked rows: {blocked} of {rows}. {opening} choice of these steps clears {hopeless}.\n"
 }

@@ -3,6 +3,8 @@ import ./design {
   lowest_floors, takes_lowest_step, takes_tallest_step_if_short, uses_available_steps,
 }
 import ./geometry { Length, Point, touchline }
+import ./limited { floors_within }
+import ./profile { RunLimit }
 import ./room { Line }
 import ./site { Site }
 import ./view { Limit, View, view_from }
@@ -10,13 +12,17 @@ import ./visibility { has_clear_view, sees }
 
 pub type Stand {
   pub readonly site: Site,
+  pub readonly max_runs: RunLimit?,
   pub readonly floors: List<Length>,
   pub readonly views: List<View>,
 }
   claim @floors.size == @site.rows.size and @views.size == @site.rows.size
   claim uses_available_steps(@site, @floors)
-  claim every row in 0..@floors.size { takes_lowest_step(@site, @floors, row) }
-  claim every row in 0..@floors.size { takes_tallest_step_if_short(@site, @floors, row) }
+  claim if @max_runs is none {
+    every row in 0..@floors.size {
+      takes_lowest_step(@site, @floors, row) and takes_tallest_step_if_short(@site, @floors, row)
+    }
+  }
   claim every row, seen in @views { seen.is_clear() == has_clear_view(@site, @floors, row) }
   claim every row, seen in @views {
     seen.high_ball.is_clear() == sees(@site, @floors, row, @site.high_ball)
@@ -34,13 +40,14 @@ pub spec fn Stand.line(self, row: Int, target: Point) -> Line {
   Line { site: @site, floors: @floors, row, target }
 }
 
-pub fn Stand.lowest(site: Site) -> Stand {
-  claim result.site == site and result.floors == lowest_floors(site)
+pub fn Stand.lowest(site: Site, max_runs: RunLimit? = none) -> Stand {
+  claim result.site == site and result.max_runs == max_runs
+  claim if max_runs is none { result.floors == lowest_floors(site) }
   claim never panics
 
-  floors = lowest_floors(site)
+  floors = if max_runs is some(limit) { floors_within(site, limit) } else { lowest_floors(site) }
   views = List.filled_by(floors.size, row => view_from(site, floors, row))
-  Stand { site, floors, views }
+  Stand { site, max_runs, floors, views }
 }
 
 pub fn Stand.is_clear(self) -> Bool {
