@@ -65,8 +65,14 @@ test "a row whose eyes are above the roof is blocked" with scenarios {
 }
 
 // Each has a profile and its whole output in test/cases/.
-table Case | exit_code: u8 {
-  gangway  | 0
+table Case           | exit_code: u8 {
+  gangway            | 0
+  three_runs         | 0
+  gangway_in_one_run | 0
+  blocked_by_roof    | 1
+  blocked_at_front   | 1
+  tie_on_floors      | 0
+  tie_on_runs        | 0
 }
 
 fn case_file(name: Str) -> Text {
@@ -189,6 +195,13 @@ test "the limit on runs is from 1 to 20" with scenarios {
       expect run_command("-", input: club_with("\"max_runs\": {limit}"))
         == refusal(`"max_runs": must be 1 to 20`)
     }
+  })
+}
+
+test "own steps for row 1 are refused with a limit on runs too" with scenarios {
+  with_tool(() => {
+    input = club_with(`"own_steps": [{"row": 1, "steps": [300]}], "max_runs": 2`)
+    expect run_command("-", input: input) == refusal(BadOwnSteps.front.message)
   })
 }
 

@@ -127,6 +127,32 @@ fn chosen_floors(given: Profile) -> List<Length> {
   }
 }
 
+fn run_tables(given: Profile, floors: [Length]) -> Text {
+  max_runs = given.max_runs else return ""
+  var text = ""
+  for at, rows in model_runs(given, floors) {
+    (first, last) = (rows[0], rows[rows.size - 1])
+    text += "{at + 1} {first + 1} {last + 1} {floors[first] - floors[first - 1]} {rows.size}\n"
+  }
+
+  if not text.is_empty() { text = "Run First row Last row Step Count\n{text}\n" }
+  text += "Most runs Back row's floor\n"
+  for limit in 1..=max_runs {
+    text += "{limit} {outcome(Profile { ..given, max_runs: limit })}\n"
+  }
+
+  "{text}any {outcome(Profile { ..given, max_runs: none })}\n\n"
+}
+
+fn outcome(given: Profile) -> Text {
+  floors = chosen_floors(given)
+  for row in 0..floors.size {
+    if not model_is_clear(given, floors, row) { return "blocked at row {row + 1}" }
+  }
+
+  "{floors[floors.size - 1]}"
+}
+
 // All that follows the drawing, with single spaces between the table's columns.
 pub fn model_report(given: Profile) -> Text {
   floors = chosen_floors(given)
@@ -152,7 +178,7 @@ pub fn model_report(given: Profile) -> Text {
 
   if blocked > 0 { sentences += "\n" }
   height = "The back row's floor is {floors[rows - 1]} mm above the pitch."
-  "{lines}\n{sentences}{height}\n{conclusion(given, blocked)}\n"
+  "{lines}\n{sentences}{run_tables(given, floors)}{height}\n{conclusion(given, blocked)}\n"
 }
 
 fn conclusion(given: Profile, blocked: Int) -> Text {

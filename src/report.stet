@@ -2,6 +2,7 @@
 import unicode
 import ./lowest { no_choice_does_better }
 import ./meaning { is_true_row, is_true_summary, is_true_table }
+import ./run_tables { limit_table, run_table }
 import ./stand { Stand }
 import ./view { Limit, Obstacle, Sight }
 import ./visibility
@@ -10,7 +11,13 @@ pub fn describe(stand: Stand) -> Text {
   claim result.starts_with(row_table(stand)) and result.ends_with(summary(stand))
   claim never panics
 
-  sections: List<Text> = [row_table(stand), blockages(stand), summary(stand)]
+  var sections: List<Text> = [row_table(stand), blockages(stand)]
+  if stand.max_runs is some(limit) {
+    sections.push(run_table(stand))
+    sections.push(limit_table(stand.site, limit))
+  }
+
+  sections.push(summary(stand))
   sections.filter(section => not section.is_empty()).join("\n")
 }
 

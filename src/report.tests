@@ -150,3 +150,20 @@ test "a level line is as close to the roof at the eyes as at the edge, and the e
     "  1     0      0  roof at the eyes    400  roof edge           400  clear\n"
   )
 }
+
+test "a stand with no runs has only the table of limits" {
+  stand = Stand.lowest(Site(Profile { ..terrace(), row_depths: [1000] }), 2)
+  expect describe(stand) == """
+    Row  Step  Floor  Touchline limit  Spare  High ball limit  Spare  View
+      1     0      0  nothing              -  nothing              -  clear
+
+    Most runs  Back row's floor
+            1                 0
+            2                 0
+          any                 0
+
+    The back row's floor is 0 mm above the pitch.
+    Every row is clear, and within the limit on runs no clear stand has a lower back row.
+
+    """
+}

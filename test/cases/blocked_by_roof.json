@@ -1,0 +1,14 @@
+{
+  "front": 5000,
+  "row_depths": [800, 800, 800, 800, 1200, 800, 800, 800],
+  "eye_height": 1200,
+  "eye_from_back": 150,
+  "clearance": 90,
+  "front_steps": [0, 150, 300, 450, 600],
+  "steps": [250, 260, 270, 280, 290, 300, 310, 320, 330, 340, 350, 360, 370, 380, 390, 400, 410, 420, 430, 440, 450],
+  "railings": [{"name": "hoarding", "distance": 3500, "height": 900}, {"name": "gangway rail", "row": 5, "height": 800}],
+  "roof": {"distance": 4500, "height": 5950},
+  "high_ball": {"into_pitch": 34000, "height": 15000},
+  "own_steps": [{"row": 5, "steps": [550, 600]}],
+  "max_runs": 2
+}
