@@ -52,6 +52,31 @@ expect_text out 'Blocked rows: 9971 of 10000. No choice of these steps clears al
 test "$(grep -c '  clear$' out)" = 29
 test "$(grep -c 'eyes are [0-9]* mm above the roof\.$' out)" = 9971
 
+# Prints a profile with this many rows, a gangway, 100 step heights and a limit of 20 runs.
+limited_profile() {
+  depths=$(awk -v rows="$1" 'BEGIN { while (--rows) printf "800, "; print 800 }')
+  cat <<END
+{"front": 20000, "row_depths": [$depths], "eye_height": 1200, "clearance": 60,
+ "steps": [$(seq -s , 100 10 1090)], "own_steps": [{"row": 150, "steps": [600, 750]}],
+ "max_runs": 20, "roof": {"distance": 0, "height": $2},
+ "high_ball": {"into_pitch": 0, "height": 0}}
+END
+}
+
+# 300 rows have to take two seconds at most, whether or not they're clear.
+limited_profile 300 12000000 > limited.json
+expect_exit 0 timeout 2 "$PROGRAM" limited.json
+floor=$(awk '$1 == 20 && NF == 2 { print $2 }' out)
+expect_text out "The back row's floor is $floor mm above the pitch."
+
+limited_profile 300 1199 > limited_low_roof.json
+expect_exit 1 timeout 2 "$PROGRAM" limited_low_roof.json
+test "$(grep -c 'blocked at row 1$' out)" = 21
+
+limited_profile 10000 12000000 > huge_limited.json
+expect_exit 0 "$PROGRAM" huge_limited.json
+test "$(awk '/^Run /, /^$/ { steps += $5 } END { print steps }' out)" = 9998
+
 # A lost report mustn't pass for a verdict, whether it's short or too long for the output's buffer.
 # Here standard output is open only for reading, so every write fails.
 for file in clear.json blocked.json huge.json; do
