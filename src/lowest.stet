@@ -104,7 +104,7 @@ proof fn lower_row_is_clear(site: Site, floors: [Length], other: [Length], row: 
 }
 
 // Behind the touchline, the line to a high ball is never below the line to the touchline.
-proof fn high_ball_clears_too(site: Site, floors: [Length], row: Int) {
+pub proof fn high_ball_clears_too(site: Site, floors: [Length], row: Int) {
   require floors.size == site.rows.size, 0 <= row < floors.size
   require clears_rows(site, floors, row, touchline), clears_railings(site, floors, row, touchline)
   require clears_floor_edges(site, floors, row, touchline)
