@@ -42,3 +42,13 @@ pub spec fn run_steps(site: Site, floors: [Length]) -> [Int] {
   step = floors[row] - floor_before(floors, row)
   if is_in_a_run(site, row) and ahead.last() != step { ahead + [step] } else { ahead }
 }
+
+pub proof fn fewer_rows_have_no_more_runs(site: Site, floors: [Length], count: Int) {
+  require 0 <= count <= floors.size <= site.rows.size
+  claim run_steps(site, floors[..count]).size <= run_steps(site, floors).size
+  decreases floors.size
+
+  if count < floors.size {
+    fewer_rows_have_no_more_runs(site, floors[..floors.size - 1], count)
+  }
+}
