@@ -1,9 +1,10 @@
 // What it means for some rows from the front to be the best that a limit on runs allows. Only
 // claims use these definitions. A front has the floors of those rows, and may stop short of the
 // back row.
-import ./design { available_steps, floor_before }
+import ./design { available_steps, floor_before, uses_available_steps }
 import ./geometry { Length }
-import ./row_check { is_clear_behind }
+import ./meaning { clears }
+import ./row_check { agrees_with_full_check, is_clear_behind }
 import ./runs { run_steps }
 import ./site { Site }
 
@@ -32,5 +33,29 @@ pub spec fn is_best_front(site: Site, limit: Int, front: [Length]) -> Bool {
       other.size <= front.size
         and if other.size == site.rows.size { front[other.size - 1] <= other[other.size - 1] }
     }
+  }
+}
+
+// A whole stand that keeps to the limit, and begins with a best front.
+pub spec fn is_best_within(site: Site, limit: Int, floors: [Length]) -> Bool {
+  floors.size == site.rows.size
+    and run_steps(site, floors).size <= limit
+    and any count in 0..floors.size + 1 { is_best_front(site, limit, floors[..count]) }
+}
+
+// Checking each row against the one in front is the same as checking all of their views.
+pub proof fn clear_front_has_clear_views(site: Site, floors: [Length], count: Int) {
+  require floors.size == site.rows.size,
+    0 <= count <= floors.size,
+    uses_available_steps(site, floors)
+  claim is_clear_front(site, floors[..count]) == clears(site, floors, count)
+
+  if count > 0 {
+    row = count - 1
+    clear_front_has_clear_views(site, floors, row)
+    prove is_clear_front(site, floors[..count])
+      == (is_clear_front(site, floors[..row])
+        and is_good_step(site, row, floor_before(floors, row), floors[row]))
+    if clears(site, floors, row) { agrees_with_full_check(site, floors, row) }
   }
 }

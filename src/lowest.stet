@@ -1,11 +1,15 @@
-// The proof that choosing one step at a time finds the lowest clear stand, whenever there is one.
+// The proof that choosing one step at a time finds the lowest clear stand, whenever there is one,
+// and that the search does the same within a limit on runs.
 import ./design {
   floor_before, is_high_enough, lowest_floors, takes_lowest_step, uses_available_steps,
 }
+import ./fronts { clear_front_has_clear_views, is_allowed_front, is_best_front, is_best_within }
 import ./geometry { Length, Point, touchline }
 import ./meaning {
   clears, is_choice, no_back_row_is_lower, no_choice_clears, no_clear_choice_is_lower,
 }
+import ./profile { RunLimit }
+import ./runs { fewer_rows_have_no_more_runs }
 import ./site { Site }
 import ./stand { Stand }
 import ./visibility {
@@ -23,6 +27,11 @@ pub proof fn no_clear_stand_is_lower(site: Site, other: [Length], count: Int) {
   stays_clear_and_lower(site, lowest_floors(site), other, count)
 }
 
+// However many of its rows are blocked, a stand keeps to its limit on runs, and to each row's list.
+pub proof fn every_stand_is_allowed(stand: Stand) {
+  claim is_choice(stand.site, stand.max_runs, stand.floors)
+}
+
 // What the closing sentences say about other choices of steps is true of any Stand.
 pub proof fn no_choice_does_better(stand: Stand, count: Int) {
   require 0 <= count <= stand.floors.size
@@ -38,14 +47,44 @@ pub proof fn no_choice_does_better(stand: Stand, count: Int) {
   }
 
   prove every other: List<Length> {
-    if stand.max_runs is none
-        and is_choice(stand.site, none, other)
-        and clears(stand.site, other, count) {
+    if is_choice(stand.site, stand.max_runs, other) and clears(stand.site, other, count) {
       clears(stand.site, stand.floors, count)
-        and every row in 0..count { stand.floors[row] <= other[row] }
+        and (if count == other.size { stand.floors[count - 1] <= other[count - 1] })
+        and if stand.max_runs is none {
+          every row in 0..count { stand.floors[row] <= other[row] }
+        }
     }
   } by {
-    stays_clear_and_lower(stand.site, stand.floors, other, count)
+    match stand.max_runs {
+      some(limit) => nothing_within_limit_is_better(stand.site, limit, stand.floors, other, count)
+      none => stays_clear_and_lower(stand.site, stand.floors, other, count)
+    }
+  }
+}
+
+proof fn nothing_within_limit_is_better(
+  site: Site,
+  limit: RunLimit,
+  floors: [Length],
+  other: [Length],
+  count: Int,
+) {
+  require is_best_within(site, limit, floors), uses_available_steps(site, floors)
+  require is_choice(site, limit, other), 0 <= count <= other.size, clears(site, other, count)
+  claim clears(site, floors, count)
+  claim if count == other.size { floors[count - 1] <= other[count - 1] }
+
+  clear_front_has_clear_views(site, other, count)
+  fewer_rows_have_no_more_runs(site, other, count)
+  prove is_allowed_front(site, limit, other[..count])
+  prove every best in 0..floors.size + 1 {
+    if is_best_front(site, limit, floors[..best]) {
+      count <= best
+        and clears(site, floors, best)
+        and if count == other.size { floors[count - 1] <= other[count - 1] }
+    }
+  } by {
+    clear_front_has_clear_views(site, floors, best)
   }
 }
 

@@ -2,6 +2,7 @@
 import ./design {
   lowest_floors, takes_lowest_step, takes_tallest_step_if_short, uses_available_steps,
 }
+import ./fronts { is_best_within }
 import ./geometry { Length, Point, touchline }
 import ./limited { floors_within }
 import ./profile { RunLimit }
@@ -23,6 +24,7 @@ pub type Stand {
       takes_lowest_step(@site, @floors, row) and takes_tallest_step_if_short(@site, @floors, row)
     }
   }
+  claim if @max_runs is some(limit) { is_best_within(@site, limit, @floors) }
   claim every row, seen in @views { seen.is_clear() == has_clear_view(@site, @floors, row) }
   claim every row, seen in @views {
     seen.high_ball.is_clear() == sees(@site, @floors, row, @site.high_ball)
