@@ -88,6 +88,49 @@ proof fn nothing_within_limit_is_better(
   }
 }
 
+// The stand's first `front.size` rows are clear, and then it's blocked, or else it's as high as
+// `front`.
+pub spec fn ends_like(stand: Stand, front: [Length]) -> Bool {
+  front.size <= stand.floors.size
+    and clears(stand.site, stand.floors, front.size)
+    and if front.size < stand.floors.size {
+      not has_clear_view(stand.site, stand.floors, front.size)
+    } else {
+      stand.floors[front.size - 1] == front[front.size - 1]
+    }
+}
+
+// Any best front tells how the stand for that limit turns out.
+pub proof fn ends_as_best_front_does(stand: Stand, limit: RunLimit, front: [Length]) {
+  require stand.max_runs == limit, is_best_front(stand.site, limit, front)
+  claim ends_like(stand, front)
+
+  (site, floors) = (stand.site, stand.floors)
+  prove every count in 0..floors.size + 1 {
+    if is_best_front(site, limit, floors[..count]) { ends_like(stand, front) }
+  } by {
+    prove count == front.size
+    clear_front_has_clear_views(site, floors, count)
+    if count < floors.size {
+      clear_front_has_clear_views(site, floors, count + 1)
+      fewer_rows_have_no_more_runs(site, floors, count + 1)
+      prove not is_allowed_front(site, limit, floors[..count + 1])
+    }
+  }
+}
+
+pub proof fn unlimited_stands_end_alike(stand: Stand, other: Stand, count: Int) {
+  require stand.site == other.site, stand.max_runs is none, other.max_runs is none
+  require 0 <= count <= other.floors.size, ends_like(other, other.floors[..count])
+  claim ends_like(stand, other.floors[..count])
+
+  stays_clear_and_lower(stand.site, stand.floors, other.floors, count)
+  next = min(count + 1, stand.floors.size)
+  if clears(stand.site, stand.floors, next) {
+    stays_clear_and_lower(stand.site, other.floors, stand.floors, next)
+  }
+}
+
 proof fn stays_clear_and_lower(site: Site, floors: [Length], other: [Length], count: Int) {
   require floors.size == site.rows.size, other.size == site.rows.size, 0 <= count <= other.size
   require uses_available_steps(site, other)

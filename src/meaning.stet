@@ -52,6 +52,34 @@ spec fn names(site: Site, obstacle: Obstacle, name: Str) -> Bool {
   }
 }
 
+pub spec fn is_true_limit_table(site: Site, max_runs: RunLimit, lines: [List<Text>]) -> Bool {
+  lines.size == max_runs + 2
+    and lines[0] == ["Most runs", "Back row's floor"]
+    and (every limit in 1..max_runs + 1 { is_true_limit_line(site, limit, lines[limit]) })
+    and is_true_limit_line(site, none, lines[max_runs + 1])
+}
+
+// The line describes the stand that this site gets with this limit, whichever one that is.
+pub spec fn is_true_limit_line(site: Site, max_runs: RunLimit?, cells: [Text]) -> Bool {
+  opaque
+
+  cells.size == 2
+    and (if max_runs is some(limit) { cells[0] == "{limit}" } else { cells[0] == "any" })
+    and every stand: Stand {
+      if stand.site == site and stand.max_runs == max_runs { shows_outcome(stand, cells[1]) }
+    }
+}
+
+pub spec fn shows_outcome(stand: Stand, cell: Str) -> Bool {
+  rows = stand.floors.size
+  (if clears(stand.site, stand.floors, rows) { cell == "{stand.floors[rows - 1]}" })
+    and every row in 0..rows {
+      if clears(stand.site, stand.floors, row) and not clears(stand.site, stand.floors, row + 1) {
+        cell == "blocked at row {row + 1}"
+      }
+    }
+}
+
 pub spec fn is_true_summary(stand: Stand, text: Str) -> Bool {
   opaque
 

@@ -9,6 +9,7 @@ import ./visibility
 
 pub fn describe(stand: Stand) -> Text {
   claim result.starts_with(row_table(stand)) and result.ends_with(summary(stand))
+  claim if stand.max_runs is some(limit) { result.contains(limit_table(stand.site, limit)) }
   claim never panics
 
   var sections: List<Text> = [row_table(stand), blockages(stand)]
