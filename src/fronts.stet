@@ -53,9 +53,6 @@ pub proof fn clear_front_has_clear_views(site: Site, floors: [Length], count: In
   if count > 0 {
     row = count - 1
     clear_front_has_clear_views(site, floors, row)
-    prove is_clear_front(site, floors[..count])
-      == (is_clear_front(site, floors[..row])
-        and is_good_step(site, row, floor_before(floors, row), floors[row]))
     if clears(site, floors, row) { agrees_with_full_check(site, floors, row) }
   }
 }

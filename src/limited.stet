@@ -1,7 +1,7 @@
 // Chooses a stand's heights within a limit on runs. The search clears as many rows as it can, and
 // any that are left behind those share one step.
 import ./design { floor_before, lowest_eye, next_floor, uses_available_steps }
-import ./fronts { is_best_front, is_best_within }
+import ./fronts { is_best_within }
 import ./geometry { Length, max_length }
 import ./profile { RunLimit }
 import ./runs { run_steps, runs_in, runs_use_shared_steps }
@@ -15,9 +15,7 @@ pub fn floors_within(site: Site, max_runs: RunLimit) -> List<Length> {
   claim never panics
 
   front = Search(site, max_runs).clear_front(max_runs)
-  floors = build_behind(site, front, step_behind(site, front, max_runs))
-  prove is_best_front(site, max_runs, floors[..front.size])
-  floors
+  build_behind(site, front, step_behind(site, front, max_runs))
 }
 
 fn step_behind(site: Site, front: [Length], max_runs: RunLimit) -> Length {
@@ -68,11 +66,9 @@ fn build_behind(site: Site, front: [Length], step: Length) -> List<Length> {
     invariant floor_before(floors, row) * site.rows.size <= row * max_length
     invariant uses_available_steps(site, floors) and adds_a_run_at_most(site, front, step, floors)
 
-    spec ahead = floors
     floors.push(
       if site.shares_steps(row) { floors[row - 1] + step } else { next_floor(site, floors) }
     )
-    prove floors[..row] == ahead
   }
 
   floors

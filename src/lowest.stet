@@ -76,16 +76,6 @@ proof fn nothing_within_limit_is_better(
 
   clear_front_has_clear_views(site, other, count)
   fewer_rows_have_no_more_runs(site, other, count)
-  prove is_allowed_front(site, limit, other[..count])
-  prove every best in 0..floors.size + 1 {
-    if is_best_front(site, limit, floors[..best]) {
-      count <= best
-        and clears(site, floors, best)
-        and if count == other.size { floors[count - 1] <= other[count - 1] }
-    }
-  } by {
-    clear_front_has_clear_views(site, floors, best)
-  }
 }
 
 // The stand's first `front.size` rows are clear, and then it's blocked, or else it's as high as
@@ -109,12 +99,9 @@ pub proof fn ends_as_best_front_does(stand: Stand, limit: RunLimit, front: [Leng
   prove every count in 0..floors.size + 1 {
     if is_best_front(site, limit, floors[..count]) { ends_like(stand, front) }
   } by {
-    prove count == front.size
-    clear_front_has_clear_views(site, floors, count)
     if count < floors.size {
       clear_front_has_clear_views(site, floors, count + 1)
       fewer_rows_have_no_more_runs(site, floors, count + 1)
-      prove not is_allowed_front(site, limit, floors[..count + 1])
     }
   }
 }

@@ -5,7 +5,7 @@ import ./design { floor_before, is_high_enough, lowest_eye }
 import ./geometry { Length, Point, touchline }
 import ./lowest { high_ball_clears_too }
 import ./site { Site }
-import ./visibility { clears_floor_edges, clears_railings, clears_rows, has_clear_view, hits_roof }
+import ./visibility { has_clear_view, sees }
 
 pub type RowCheck {
   pub readonly site: read Site,
@@ -116,11 +116,6 @@ pub proof fn stays_clear_if_lower(
 ) {
   require 0 <= row < site.rows.size, lower <= below, is_clear_behind(site, row, below, step)
   claim is_clear_behind(site, row, lower, step)
-
-  prove sees_over_nearest(site, row, lower, step)
-  prove sees_over_own_row(site, row, lower + step)
-  prove not meets_roof(site, row, lower + step, touchline)
-  prove not meets_roof(site, row, lower + step, site.high_ball)
 }
 
 // Behind a clear row, the quick check gives the same verdict as the full one.
@@ -131,24 +126,15 @@ pub proof fn agrees_with_full_check(site: Site, floors: [Length], row: Int) {
   spec below = floor_before(floors, row)
   claim has_clear_view(site, floors, row) == is_clear_behind(site, row, below, floors[row] - below)
 
-  prove hits_roof(site, floors, row, touchline) == meets_roof(site, row, floors[row], touchline)
-  prove hits_roof(site, floors, row, site.high_ball)
-    == meets_roof(site, row, floors[row], site.high_ball)
-  if has_clear_view(site, floors, row) {
-    prove sees_over_nearest(site, row, below, floors[row] - below)
-    prove sees_over_own_row(site, row, floors[row])
-  } else if is_clear_behind(site, row, below, floors[row] - below) {
+  if is_clear_behind(site, row, below, floors[row] - below) {
     nearest_row_is_enough(site, floors, row)
-    prove clears_rows(site, floors, row, touchline)
-    prove clears_floor_edges(site, floors, row, touchline)
-    prove clears_railings(site, floors, row, touchline)
     high_ball_clears_too(site, floors, row)
   }
 }
 
 proof fn nearest_row_is_enough(site: Site, floors: [Length], row: Int) {
   require floors.size == site.rows.size, 0 <= row < floors.size
-  require if row > 0 { visibility.sees(site, floors, row - 1, touchline) }
+  require if row > 0 { sees(site, floors, row - 1, touchline) }
   require sees_over_nearest(
     site,
     row,

@@ -43,11 +43,7 @@ pub fn Search.new(site: Site, max_runs: RunLimit) -> Search {
 
   pitch = Floors { alone: 0, joined: List.filled(site.steps.size, 0) }
   var layers: List<Layer> = [Layer { by_runs: List.filled(max_runs + 1, pitch) }]
-  for row in 0..site.rows.size {
-    invariant layers.size == row + 1 and are_layers(site, max_runs, layers)
-
-    layers.push(next_layer(site, row, layers[row]))
-  }
+  for row in 0..site.rows.size { layers.push(next_layer(site, row, layers[row])) }
 
   Search { site, max_runs, layers }
 }
@@ -116,6 +112,8 @@ fn floors_outside_runs(check: RowCheck, ahead: Layer, runs: Size) -> Floors {
   alone = lowest_clear_floor(check, ahead.by_runs[runs].alone)
   joined = ahead.by_runs[runs].joined.map(below => lowest_clear_floor(check, below))
   proof outside_is_lowest(check.site, check.row, ahead, Budget { runs, joins: none }, alone)
+
+  // A row outside the runs leaves every budget as it is, so the same goes for each of the others.
   prove every at, floor in joined {
     is_lowest(check.site, check.row, ahead, Budget { runs, joins: at }, floor)
   } by {
@@ -213,10 +211,10 @@ fn Search.trace(self, count: Size, runs: Size) -> List<Length> {
   var floors: List<Length> = List.filled(count, 0)
   var budgets = List.filled(count + 1, Budget { runs, joins: none })
   for row in reverse 0..count {
-    invariant floors.size == count and budgets.size == count + 1
-    invariant budgets[count] == Budget { runs, joins: none }
     invariant is_budget(@site, @layers[row], budgets[row])
       and @layers[row].lowest(budgets[row]) is not none
+
+    // Each row that's done is a move between its own budget and that of the rows in front.
     invariant every done in row..count {
       is_traced(self, done, budgets[done], budgets[done + 1], floors[done])
     }
@@ -227,7 +225,6 @@ fn Search.trace(self, count: Size, runs: Size) -> List<Length> {
   }
 
   proof traced_front_is_allowed(self, floors, budgets, count)
-  prove floors[..count] == floors
   floors
 }
 
@@ -250,9 +247,6 @@ fn Search.best_move(self, row: Size, budget: Budget) -> Move {
       }
     }
 
-    invariant if best is some(found) { gives(@site, row, @layers[row], budget, found, lowest) }
-
-    prove is_move(@site, row, budget, move) and is_budget(@site, @layers[row], move.ahead)
     if clear_floor(check, @layers[row].lowest(move.ahead), move.step) != lowest { continue }
     if best is some(found) and found.step >= move.step { continue }
     best = move

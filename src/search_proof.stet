@@ -276,15 +276,6 @@ proof fn traced_front_is_allowed(search: Search, floors: [Length], budgets: [Bud
   if count > 0 {
     row = count - 1
     traced_front_is_allowed(search, floors, budgets, row)
-    prove is_traced(search, row, budgets[row], budgets[count], floors[row])
-    prove if row > 0 {
-      is_traced(search, row - 1, budgets[row - 1], budgets[row], floors[row - 1])
-    }
-
-    prove search.layers[row].lowest(budgets[row]) is some(below)
-      and below == floor_before(floors, row)
-    prove is_good_step(search.site, row, floor_before(floors, row), floors[row])
-    prove floors[..count][..row] == floors[..row]
   }
 }
 
@@ -298,7 +289,6 @@ proof fn no_front_is_lower(search: Search, front: [Length], budget: Budget) {
   if front.size > 0 {
     site = search.site
     row = front.size - 1
-    prove is_good_step(site, row, floor_before(front, row), front[row])
     move = last_move(site, front, budget)
     prove is_lowest(site, row, search.layers[row], budget, search.layers[row + 1].lowest(budget))
     no_front_is_lower(search, front[..row], move.ahead)
