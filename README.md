@@ -92,18 +92,45 @@ Lengths are whole millimetres. A `distance` runs from the touchline toward the s
 | `roof` | Optional. The underside of its front edge, with its `height` above the pitch. The underside runs back from there at the same height, over the whole stand. |
 | `high_ball` | How far the ball is beyond the touchline, and how high. |
 
+## A few runs of equal steps
+
+A run is consecutive rows with equal steps. Row 1 and rows with their own steps are skipped, so equal steps on both sides of a gangway are one run. A step that comes back after a different one begins a new run.
+
+With `max_runs`, you get the clear stand with the lowest back row that has no more runs than that. If none is clear, it clears as many rows from the front as the limit allows. NOTES.md says how ties are settled, and how the rows behind those are built. For test/cases/three_runs.json, which has 20 rows and a limit of 3, the report ends like this:
+
+```text
+Run  First row  Last row  Step  Count
+  1          2         4   340      3
+  2          5        11   400      7
+  3         12        20   450      9
+
+Most runs  Back row's floor
+        1             10520
+        2              8820
+        3              8320
+      any              7790
+
+The back row's floor is 8320 mm above the pitch.
+Every row is clear, and within the limit on runs no clear stand has a lower back row.
+```
+
+Count is the number of steps in the run, and that table is left out if there are no runs. The second table shows what you'd get by asking for each limit, or for none. If that stand is blocked, it gives its first blocked row, as in `blocked at row 9`.
+
 ## What's proved
 
-The terms are defined apart from the code: a profile that fits in src/fit.stet, a clear view in src/visibility.stet, a gap in src/room.stet, and a true table and summary in src/meaning.stet.
+The terms are defined apart from the code: a profile that fits in src/fit.stet, a clear view in src/visibility.stet, a gap in src/room.stet, and true tables and a true summary in src/meaning.stet. A stand's runs are defined by `run_steps` in src/runs.stet.
 
 **The profile**
 - JSON that stands for a profile is read as that profile, and nothing else is accepted. This rests on the JSON library's own claims.
-- A profile that has been read is accepted exactly when its measurements fit together as NOTES.md says. The rows, railings, roof and ball are then laid out where it puts them.
+- A profile that has been read is accepted exactly when its measurements fit together as NOTES.md says. The rows, railings, roof and ball are then laid out where it puts them, and just the rows that it names have their own steps.
 
 **The stand,** for every profile that's accepted
-- Every step is one of the available heights. Each row takes the lowest that lets it see the touchline over the rows in front, their floors and railings, and the railings on the ground. If none does, it takes the tallest.
+- Every step comes from its row's list.
+- Without `max_runs`, each row takes the lowest that lets it see the touchline over the rows in front, their floors and railings, and the railings on the ground. If none does, it takes the tallest.
 - The height that a row needs is rounded up, by less than 1 mm.
-- If any choice of steps gives every row a clear view, this stand does too, and none of its rows is higher than in that choice. The same goes for any number of rows from the front.
+- Without `max_runs`, if any choice of steps gives every row a clear view, this stand does too, and none of its rows is higher than in that choice. The same goes for any number of rows from the front.
+- With `max_runs`, the stand never has more runs than that, even if it's blocked.
+- If any stand within that limit is clear, this one is too, and its back row is no higher. If none is, no stand within the limit clears more rows from the front.
 
 **The report**
 - The table has one line for each row, in order, with that row's real Step and Floor.
@@ -113,20 +140,23 @@ The terms are defined apart from the code: a profile that fits in src/fit.stet, 
 - Nothing on the line to the touchline has fewer whole millimetres to spare than its limit. The same goes for a blocked line to the high ball. A clear one shows the tighter of the roof's two limits if it passes under the roof, and otherwise "nothing".
 - No gap on either line is less than the smallest Spare that the row shows.
 - From the roof's edge back to the eyes, each line has at least its own Spare under the roof. A line that has the roof over it never shows "nothing".
-- The two closing lines are true: the back row's height, the number of blocked rows, that there's no lower clear stand, and that no choice of steps clears the rows that are named. All but the last of those rows are clear.
+- With `max_runs`, the table of limits has a line for each limit up to it, and one for `any`. Each gives the back row's floor, or else the first blocked row, of the stand that you'd get by asking for that limit.
+- The two closing lines are true: the back row's height, the number of blocked rows, that there's no lower clear stand, and that no choice of steps clears the rows that are named. With `max_runs`, that's of the stands within the limit, and "lower" is of the back row. All but the last of those rows are clear.
 - Choosing the heights, checking them and writing the report can't overflow or panic.
 
 **The command**
-- For an accepted profile it prints the drawing and that report, and nothing else, or exits with 3 if the write fails. Otherwise it exits with 0 only if every row is clear, and with 1 only if no choice of steps would clear them all. This supposes that the drawing doesn't panic.
+- For an accepted profile it prints the drawing and that report, and nothing else, or exits with 3 if the write fails. Otherwise it exits with 0 only if every row is clear, and with 1 only if no choice of steps would clear them all, within `max_runs` if it's given. This supposes that the drawing doesn't panic.
 - It exits with 2 if the profile can't be read or is refused.
 
-The proofs stop at the table's cells, which a library lines up, and at the text that's handed to standard output.
+The proofs stop at the tables' cells, which a library lines up, and at the text that's handed to standard output.
 
 ## What's only tested
 
 - The drawing, including that it doesn't panic. The tests read it back by its key, on drawn profiles. They check each eye's place and verdict, that both dotted lines are the named row's, and that floors, railings and the roof are drawn just where they'll be built.
 - The sentences that say why a row is blocked, and which limit is named in a tie.
+- With `max_runs`, which stand is taken in a tie, which way of clearing the most rows is taken if none clears them all, and which steps the rows behind those get.
+- The table of runs, and where the two tables on runs come in the report.
 - That the JSON's names, defaults and ranges are the ones given here and in NOTES.md, and which railing names are allowed. Ranges and names are checked at run time, as each value is read.
 - The command line, that the profile comes from the file that it names, the wording of each refusal, and that a write which really fails is noticed.
 
-The tests also run the command on drawn profiles, and compare its whole report and exit code with a plain model and a search through every possible stand. Those profiles have one to six rows, up to four railings, a roof or none, and lengths from a few millimetres to nearly 1,000 km. Some have deep rows close to the touchline, whose own floors get in the way, and some have a roof at about the height of the eyes. A script runs the built tool on 10,000 rows.
+The tests also run the command on drawn profiles, and compare its whole report and exit code with a plain model and a search through every possible stand. Those profiles have one to six rows, up to four railings, a roof or none, and lengths from a few millimetres to nearly 1,000 km. Some have deep rows close to the touchline, whose own floors get in the way, and some have a roof at about the height of the eyes. Some have rows with their own steps or a limit on runs, and for that limit there are also profiles of up to seven rows whose stands often tie. A script runs the built tool on 10,000 rows, with a limit and without, and checks that 300 rows, 100 step heights and 20 runs take two seconds at most.
