@@ -1,4 +1,4 @@
-// sightline PROFILE
+// sightline [--roof-height] PROFILE
 //
 // Exits with 0 if every row is clear, 1 if any is blocked, 2 if the profile can't be used, and 3 if
 // the output was lost.
@@ -18,6 +18,7 @@ import ./stand { Stand }
 // Finds the lowest stand from which every row sees the touchline and a high ball.
 data Options {
   profile: cli.FileOrDash,  // the side profile, as JSON in whole millimetres
+  roof_height: Bool,        // also say how high the roof has to be for this stand
 }
 
 Options is cli.Cli { profile as "PROFILE" }
@@ -48,14 +49,14 @@ fn report_error(exit_code: u8, message: Str) -> u8 {
 }
 
 // Returns the exit code.
-fn print_lowest_stand(given: Request) -> u8 {
+fn print_lowest_stand(given: Request, with_roof_height: Bool) -> u8 {
   spec stand = Stand.lowest(given.site, given.max_runs)
 
   // Unless the output was lost, it's this site's section and report.
   claim result == 0 or result == 1 or result == 3
   claim (result == 3) == (io.with_stdout failed _)
   claim if result != 3 {
-    io.printed() == "{drawing.draw(stand)}\n{report.describe(stand)}".bytes
+    io.printed() == "{drawing.draw(stand)}\n{report.describe(stand, with_roof_height)}".bytes
   }
 
   // 0 means that every row of the printed stand is clear, and 1 that no stand within any limit on
@@ -66,7 +67,8 @@ fn print_lowest_stand(given: Request) -> u8 {
   }
 
   lowest = Stand.lowest(given.site, given.max_runs)
-  io.with_stdout(add => add("{drawing.draw(lowest)}\n{report.describe(lowest)}")) catch e {
+  output = "{drawing.draw(lowest)}\n{report.describe(lowest, with_roof_height)}"
+  io.with_stdout(add => add(output)) catch e {
     return report_error(3, "the output is incomplete: {e}")
   }
 
@@ -79,13 +81,13 @@ fn main() -> u8 {
   claim cli.read failed _ or read_request called
   claim if read_request failed _ { result == 2 }
 
-  // The profile that was read decides all that's printed, and the exit code.
-  claim before print_lowest_stand(printed) {
+  // The profile that was read and the option decide all that's printed, and the exit code.
+  claim before print_lowest_stand(printed, _) {
     any read_request(_) returned given { printed == given }
   }
 
   claim after read_request(_) returned _ { print_lowest_stand called }
-  claim every print_lowest_stand(_) returned exit_code { result == exit_code }
+  claim every print_lowest_stand(_, _) returned exit_code { result == exit_code }
 
   claim print_lowest_stand.calls.size <= 1
   claim never uses Stdout except [print_lowest_stand, cli.read, cli.report]
@@ -99,5 +101,5 @@ fn main() -> u8 {
     }
   }
 
-  print_lowest_stand(given)
+  print_lowest_stand(given, options.roof_height)
 }

@@ -64,6 +64,33 @@ test "a row whose eyes are above the roof is blocked" with scenarios {
   })
 }
 
+// Row 8's line to this ball passes the edge at 3,871 mm, but its eyes are 4,300 mm up.
+table LowBall    | roof: Int | advice: Str           | exit_code: u8 {
+  below_the_line | 3870      | "has to be raised to" | 1
+  at_the_line    | 3871      | "has to be raised to" | 1
+  below_the_eyes | 4299      | "has to be raised to" | 1
+  at_the_eyes    | 4300      | "can be as low as"    | 0
+  above_the_eyes | 6500      | "can be as low as"    | 0
+}
+
+test "with a ball below the back row's eyes, the roof height is the eyes'" with scenarios {
+  low = each(LowBall.all)
+  with_tool(() => {
+    input = club.replace("6500", "{low.roof}").replace("34000", "10000").replace("15000", "3000")
+    result = run_command("--roof-height -", input: input)
+    expect result.stdout.contains("\n\nFor this stand, the roof {low.advice} 4300 mm.\n\n")
+    expect result.exit_code == low.exit_code
+  })
+}
+
+test "--roof-height is in the help, takes no value, and may follow the profile" with scenarios {
+  with_tool(() => {
+    expect run_command("--help").stdout.contains("--roof-height  also say how high the roof")
+    expect run_command("--roof-height=6000 club.json").exit_code == 2
+    expect run_command("club.json --roof-height") == run_command("--roof-height club.json")
+  })
+}
+
 // Each has a profile and its whole output in test/cases/.
 table Case           | exit_code: u8 {
   gangway            | 0
@@ -92,11 +119,27 @@ fn with_single_spaces(text: Str) -> Text {
   text.lines().map(line => "{line.words().list().join(" ")}\n").join("")
 }
 
+fn report_in(output: Str) -> Text {
+  (_, some(words)) = output.cut_text(" mm tall.\n\n") else panic("no key in {output}")
+  with_single_spaces(words)
+}
+
+fn without_roof_sentence(output: Str) -> Text {
+  paragraphs = output.split_text("\n\n").filter(text => {
+    not text.starts_with("For this stand, the roof ") and text != "No row is under a roof."
+  })
+
+  paragraphs.join("\n\n")
+}
+
 fn expect_model_output(given: Profile) {
   result = run_command("-", input: json.encode(given))
   (picture, _) = result.stdout.cut('^')
-  (_, some(words)) = result.stdout.cut_text(" mm tall.\n\n") else panic("no key in {result.stdout}")
-  expect with_single_spaces(words) == model_report(given)
+  expect report_in(result.stdout) == model_report(given)
+
+  asked = run_command("--roof-height -", input: json.encode(given))
+  expect report_in(asked.stdout) == model_report(given, with_roof_height: true)
+  expect CommandResult { ..asked, stdout: without_roof_sentence(asked.stdout) } == result
 
   most_clear = most_clear_rows(given)
   is_solvable = most_clear == given.row_depths.size
@@ -142,6 +185,7 @@ test "they also agree with a limit on runs" (seed: u64) with scenarios {
 test "a profile that can't be used exits with 2, and says why" with scenarios {
   with_tool(() => {
     expect run_command("x") == refusal(`"x": no such file or folder`)
+    expect run_command("--roof-height x") == run_command("x")
     expect run_command("-", input: club.replace("6500", "-1"))
       == refusal(`"roof.height": must be 0 to 1000000000`)
     expect run_command("-", input: club.replace(`"row": 5`, `"row": 9`))

@@ -153,8 +153,30 @@ fn outcome(given: Profile) -> Text {
   "{floors[floors.size - 1]}"
 }
 
+// The roof has to be over both lines of every row that's under it, at the edge and at the eyes.
+// This looks at them all, and doesn't suppose that the back row needs the most.
+fn roof_sentence(given: Profile, floors: [Length]) -> Text {
+  edge = given.roof else return "No row is under a roof."
+  var heights = List<Int>()
+  for row in 0..floors.size {
+    eye = model_eye(given, floors, row)
+    if eye.0 < edge.distance { continue }
+    heights.push(eye.1)
+    heights.push(height_at(edge.distance, eye, (0, 0)).1)
+    heights.push(
+      height_at(edge.distance, eye, (-given.high_ball.into_pitch, given.high_ball.height)).1
+    )
+  }
+
+  match heights.max() {
+    none => "No row is under a roof."
+    some(most) if edge.height < most => "For this stand, the roof has to be raised to {most} mm."
+    some(most) => "For this stand, the roof can be as low as {most} mm."
+  }
+}
+
 // All that follows the drawing, with single spaces between the table's columns.
-pub fn model_report(given: Profile) -> Text {
+pub fn model_report(given: Profile, with_roof_height: Bool = false) -> Text {
   floors = chosen_floors(given)
   rows = floors.size
   var lines = "Row Step Floor Touchline limit Spare High ball limit Spare View\n"
@@ -177,6 +199,7 @@ pub fn model_report(given: Profile) -> Text {
   }
 
   if blocked > 0 { sentences += "\n" }
+  if with_roof_height { sentences += "{roof_sentence(given, floors)}\n\n" }
   height = "The back row's floor is {floors[rows - 1]} mm above the pitch."
   "{lines}\n{sentences}{run_tables(given, floors)}{height}\n{conclusion(given, blocked)}\n"
 }

@@ -2,17 +2,19 @@
 import unicode
 import ./lowest { no_choice_does_better }
 import ./meaning { is_true_row, is_true_summary, is_true_table }
+import ./roof { lowest_roof }
 import ./run_tables { limit_table, run_table }
 import ./stand { Stand }
 import ./view { Limit, Obstacle, Sight }
 import ./visibility
 
-pub fn describe(stand: Stand) -> Text {
+pub fn describe(stand: Stand, with_roof_height: Bool = false) -> Text {
   claim result.starts_with(row_table(stand)) and result.ends_with(summary(stand))
   claim if stand.max_runs is some(limit) { result.contains(limit_table(stand.site, limit)) }
   claim never panics
 
   var sections: List<Text> = [row_table(stand), blockages(stand)]
+  if with_roof_height { sections.push(roof_sentence(stand)) }
   if stand.max_runs is some(limit) {
     sections.push(run_table(stand))
     sections.push(limit_table(stand.site, limit))
@@ -119,6 +121,15 @@ fn blockages_of(stand: Stand, sight: Sight, subject: Str) -> Text {
   }
 
   text
+}
+
+fn roof_sentence(stand: Stand) -> Text {
+  if stand.site.roof is some(edge) and lowest_roof(stand) is some(lowest) {
+    advice = if edge.height >= lowest { "can be as low as" } else { "has to be raised to" }
+    "For this stand, the roof {advice} {lowest} mm.\n"
+  } else {
+    "No row is under a roof.\n"
+  }
 }
 
 fn summary(stand: Stand) -> Text {
