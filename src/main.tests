@@ -115,6 +115,26 @@ test "the worked cases give their exact output" with scenarios {
   })
 }
 
+// These are in test/cases/ too, with their output for --roof-height.
+table RoofCase          | exit_code: u8 {
+  roof_to_spare         | 0
+  roof_too_low          | 1
+  roof_just_right       | 0
+  roof_at_whole_mm      | 0
+  roof_with_runs        | 0
+  roof_over_blocked_row | 1
+  no_roof               | 0
+  roof_behind_eyes      | 0
+}
+
+test "the worked cases on the roof height give their exact output" with scenarios {
+  worked = each(RoofCase.all)
+  with_tool(() => {
+    expect run_command("--roof-height -", input: case_file("{worked.name}.json"))
+      == CommandResult { exit_code: worked.exit_code, stdout: case_file("{worked.name}.txt") }
+  })
+}
+
 fn with_single_spaces(text: Str) -> Text {
   text.lines().map(line => "{line.words().list().join(" ")}\n").join("")
 }

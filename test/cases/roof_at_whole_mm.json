@@ -1,0 +1,9 @@
+{
+  "front": 4000,
+  "row_depths": [1000, 1000],
+  "eye_height": 1200,
+  "clearance": 60,
+  "steps": [300, 400],
+  "roof": {"distance": 3000, "height": 5000},
+  "high_ball": {"into_pitch": 24000, "height": 11600}
+}
