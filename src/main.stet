@@ -86,6 +86,10 @@ fn main() -> u8 {
     any read_request(_) returned given { printed == given }
   }
 
+  claim before print_lowest_stand(_, asked) {
+    any cli.read<Options>(_) returned options { asked == options.roof_height }
+  }
+
   claim after read_request(_) returned _ { print_lowest_stand called }
   claim every print_lowest_stand(_, _) returned exit_code { result == exit_code }
 

@@ -7,7 +7,7 @@ import ./runs { run_steps }
 import ./site { Site }
 import ./stand { Stand }
 import ./view { Limit, Obstacle }
-import ./visibility { has_clear_view }
+import ./visibility { has_clear_view, stays_under_roof }
 
 pub spec fn is_true_table(stand: Stand, lines: [List<Text>]) -> Bool {
   lines.size == stand.floors.size + 1
@@ -78,6 +78,44 @@ pub spec fn shows_outcome(stand: Stand, cell: Str) -> Bool {
         cell == "blocked at row {row + 1}"
       }
     }
+}
+
+// If the roof were at this height, neither line of any row would be above it at any point.
+pub spec fn fits_under(stand: Stand, height: Int) -> Bool {
+  if stand.site.roof is some(edge) {
+    every row in 0..stand.floors.size {
+      stays_under_roof(stand.site, stand.floors, row, touchline, edge.height - height)
+        and stays_under_roof(
+          stand.site,
+          stand.floors,
+          row,
+          stand.site.high_ball,
+          edge.height - height,
+        )
+    }
+  }
+}
+
+pub spec fn is_lowest_roof(stand: Stand, height: Int) -> Bool {
+  fits_under(stand, height) and not fits_under(stand, height - 1)
+}
+
+pub spec fn has_row_under_roof(site: Site) -> Bool {
+  site.roof is some(edge) and any row in site.rows { edge.distance <= row.eye }
+}
+
+pub spec fn is_true_roof_sentence(stand: Stand, text: Str) -> Bool {
+  opaque
+
+  if not has_row_under_roof(stand.site) { return text == "No row is under a roof.\n" }
+  stand.site.roof is some(edge) and any height: Int {
+    is_lowest_roof(stand, height)
+      and if edge.height >= height {
+        text == "For this stand, the roof can be as low as {height} mm.\n"
+      } else {
+        text == "For this stand, the roof has to be raised to {height} mm.\n"
+      }
+  }
 }
 
 pub spec fn is_true_summary(stand: Stand, text: Str) -> Bool {

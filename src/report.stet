@@ -1,7 +1,7 @@
 // Puts a stand into words: a table of its rows, what blocks any of them, and a summary.
 import unicode
 import ./lowest { no_choice_does_better }
-import ./meaning { is_true_row, is_true_summary, is_true_table }
+import ./meaning { is_true_roof_sentence, is_true_row, is_true_summary, is_true_table }
 import ./roof { lowest_roof }
 import ./run_tables { limit_table, run_table }
 import ./stand { Stand }
@@ -13,15 +13,26 @@ pub fn describe(stand: Stand, with_roof_height: Bool = false) -> Text {
   claim if stand.max_runs is some(limit) { result.contains(limit_table(stand.site, limit)) }
   claim never panics
 
-  var sections: List<Text> = [row_table(stand), blockages(stand)]
-  if with_roof_height { sections.push(roof_sentence(stand)) }
-  if stand.max_runs is some(limit) {
-    sections.push(run_table(stand))
-    sections.push(limit_table(stand.site, limit))
-  }
+  roof = if with_roof_height { "{roof_sentence(stand)}\n" } else { "" }
+  first_part(stand) + roof + last_part(stand)
+}
 
-  sections.push(summary(stand))
-  sections.filter(section => not section.is_empty()).join("\n")
+// Asking for the roof height adds one sentence and a blank line, and changes nothing else.
+pub proof fn roof_sentence_is_all_that_is_added(stand: Stand) {
+  claim describe(stand, false) == first_part(stand) + last_part(stand)
+  claim describe(stand, true) == first_part(stand) + roof_sentence(stand) + "\n" + last_part(stand)
+}
+
+fn first_part(stand: Stand) -> Text { paragraph(row_table(stand)) + paragraph(blockages(stand)) }
+
+fn last_part(stand: Stand) -> Text {
+  limit = stand.max_runs else return summary(stand)
+  paragraph(run_table(stand)) + paragraph(limit_table(stand.site, limit)) + summary(stand)
+}
+
+// Adds a blank line, unless there's nothing to say.
+fn paragraph(text: Str) -> Text {
+  if text.is_empty() { "" } else { "{text}\n" }
 }
 
 table Column      | title: Str        | align: unicode.Align {
@@ -124,6 +135,8 @@ fn blockages_of(stand: Stand, sight: Sight, subject: Str) -> Text {
 }
 
 fn roof_sentence(stand: Stand) -> Text {
+  claim is_true_roof_sentence(stand, result)
+
   if stand.site.roof is some(edge) and lowest_roof(stand) is some(lowest) {
     advice = if edge.height >= lowest { "can be as low as" } else { "has to be raised to" }
     "For this stand, the roof {advice} {lowest} mm.\n"
