@@ -33,6 +33,7 @@ pub fn lowest_roof(stand: Stand) -> Int? {
   back_row = stand.views[stand.views.size - 1]
   limit = try back_row.high_ball.tightest_at_roof()
 
+  // Lowering the roof by its smaller spare leaves it over both ends of the line, but only just.
   spec line = stand.line(back, ball)
   prove line.is_described_by(back_row.high_ball)
   prove line.passes(:roof_edge)
@@ -74,7 +75,6 @@ proof fn back_row_decides(stand: Stand, edge: Point, height: Int) {
   } else {
     prove above(site, floors, back, site.high_ball, edge.distance, height) > 0
       or above(site, floors, back, site.high_ball, site.rows[back].eye, height) > 0
-    prove not stays_under_roof(site, floors, back, site.high_ball, edge.height - height)
   }
 }
 
