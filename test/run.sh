@@ -52,6 +52,14 @@ expect_text out 'Blocked rows: 9971 of 10000. No choice of these steps clears al
 test "$(grep -c '  clear$' out)" = 29
 test "$(grep -c 'eyes are [0-9]* mm above the roof\.$' out)" = 9971
 
+# The ball is far below the back row's eyes, so the roof has to be as high as they are. Asking adds
+# that sentence and a blank line, and nothing else.
+mv out plain
+eyes=$(awk '/^The back row/ { print $6 + 1200 }' plain)
+expect_exit 1 "$PROGRAM" --roof-height huge_low_roof.json
+expect_text out "For this stand, the roof has to be raised to $eyes mm."
+awk '/^For this stand/ { getline; next } { print }' out | cmp - plain
+
 # Prints a profile with this many rows, a gangway, 100 step heights and a limit of 20 runs.
 limited_profile() {
   depths=$(awk -v rows="$1" 'BEGIN { while (--rows) printf "800, "; print 800 }')
