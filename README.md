@@ -116,9 +116,25 @@ Every row is clear, and within the limit on runs no clear stand has a lower back
 
 Count is the number of steps in the run, and that table is left out if there are no runs. The second table shows what you'd get by asking for each limit, or for none. If that stand is blocked, it gives its first blocked row, as in `blocked at row 9`.
 
+## How high the roof has to be
+
+    tmp/main --roof-height examples/club.json
+
+`--roof-height` adds one sentence and a blank line to the report, after the row table and any sentences on blocked rows, and before any tables on runs. It changes nothing else.
+
+| If | The sentence is |
+|-|-|
+| the profile's roof is high enough | `For this stand, the roof can be as low as 5976 mm.` |
+| it's too low | `For this stand, the roof has to be raised to 5976 mm.` |
+| there's no roof, or every row's eyes are in front of its edge | `No row is under a roof.` |
+
+That's the lowest roof that blocks no row, with its edge at the profile's distance. It's the height above the pitch at which the back row's line to the high ball passes the edge, rounded up to whole millimetres. If the ball is lower than the back row's eyes, it's the height of those eyes instead, **with no headroom above them.**
+
+The sentence is printed whatever blocks the stand, and raising the roof won't help a row that something else blocks. The height is for the stand that's printed. With `max_runs`, the roof affects which stand that is, so if the roof blocks it, run again with the new height: you may get a different stand, which needs less.
+
 ## What's proved
 
-The terms are defined apart from the code: a profile that fits in src/fit.stet, a clear view in src/visibility.stet, a gap in src/room.stet, and true tables and a true summary in src/meaning.stet. A stand's runs are defined by `run_steps` in src/runs.stet.
+The terms are defined apart from the code: a profile that fits in src/fit.stet, a clear view in src/visibility.stet, a gap in src/room.stet, and true tables, a true summary and the lowest roof in src/meaning.stet. A stand's runs are defined by `run_steps` in src/runs.stet.
 
 **The profile**
 - JSON that stands for a profile is read as that profile, and nothing else is accepted. This rests on the JSON library's own claims.
@@ -142,6 +158,9 @@ The terms are defined apart from the code: a profile that fits in src/fit.stet, 
 - From the roof's edge back to the eyes, each line has at least its own Spare under the roof. A line that has the roof over it never shows "nothing".
 - With `max_runs`, the table of limits has a line for each limit up to it, and one for `any`. Each gives the back row's floor, or else the first blocked row, of the stand that you'd get by asking for that limit.
 - The two closing lines are true: the back row's height, the number of blocked rows, that there's no lower clear stand, and that no choice of steps clears the rows that are named. With `max_runs`, that's of the stands within the limit, and "lower" is of the back row. All but the last of those rows are clear.
+- With `--roof-height`, the height is the lowest whole one at which neither line of any row in the printed stand is above the roof, at any point from the edge back to the eyes. That holds with `max_runs` or without, and whether the stand is clear or blocked. It's the back row's line at the edge, rounded up, or its eyes if the ball is lower than they are.
+- The sentence says "can be as low as" exactly when the profile's roof is at least that high, and "No row is under a roof" exactly when none is.
+- That sentence and a blank line are all that the option adds to the report. The stand, the drawing and the verdict behind the exit code don't depend on it.
 - Choosing the heights, checking them and writing the report can't overflow or panic.
 
 **The command**
@@ -155,8 +174,8 @@ The proofs stop at the tables' cells, which a library lines up, and at the text 
 - The drawing, including that it doesn't panic. The tests read it back by its key, on drawn profiles. They check each eye's place and verdict, that both dotted lines are the named row's, and that floors, railings and the roof are drawn just where they'll be built.
 - The sentences that say why a row is blocked, and which limit is named in a tie.
 - With `max_runs`, which stand is taken in a tie, which way of clearing the most rows is taken if none clears them all, and which steps the rows behind those get.
-- The table of runs, and where the two tables on runs come in the report.
+- The table of runs, and where the two tables on runs and the sentence on the roof height come in the report.
 - That the JSON's names, defaults and ranges are the ones given here and in NOTES.md, and which railing names are allowed. Ranges and names are checked at run time, as each value is read.
 - The command line, that the profile comes from the file that it names, the wording of each refusal, and that a write which really fails is noticed.
 
-The tests also run the command on drawn profiles, and compare its whole report and exit code with a plain model and a search through every possible stand. Those profiles have one to six rows, up to four railings, a roof or none, and lengths from a few millimetres to nearly 1,000 km. Some have deep rows close to the touchline, whose own floors get in the way, and some have a roof at about the height of the eyes. Some have rows with their own steps or a limit on runs, and for that limit there are also profiles of up to seven rows whose stands often tie. A script runs the built tool on 10,000 rows, with a limit and without, and checks that 300 rows, 100 step heights and 20 runs take two seconds at most.
+The tests also run the command on drawn profiles, and compare its whole report and exit code with a plain model and a search through every possible stand, with `--roof-height` and without. Those profiles have one to six rows, up to four railings, a roof or none, and lengths from a few millimetres to nearly 1,000 km. Some have deep rows close to the touchline, whose own floors get in the way, and some have a roof at about the height of the eyes. Some have rows with their own steps or a limit on runs, and for that limit there are also profiles of up to seven rows whose stands often tie. A script runs the built tool on 10,000 rows, with a limit and without, and checks that 300 rows, 100 step heights and 20 runs take two seconds at most.
