@@ -130,52 +130,60 @@ Count is the number of steps in the run, and that table is left out if there are
 
 That's the lowest roof that blocks no row, with its edge at the profile's distance. It's the height above the pitch at which the back row's line to the high ball passes the edge, rounded up to whole millimetres. If the ball is lower than the back row's eyes, it's the height of those eyes instead, **with no headroom above them.**
 
-The sentence is printed whatever blocks the stand, and raising the roof won't help a row that something else blocks. The height is for the stand that's printed. With `max_runs`, the roof affects which stand that is, so if the roof blocks it, run again with the new height: you may get a different stand, which needs less.
+The height is for the stand that's printed, and is given even if that stand is blocked. Without `max_runs`, raising the roof won't help a row that something else blocks.
+
+**With `max_runs`, don't build to a blocked stand's height.** The roof affects which stand is chosen, so a clear one may need a higher roof or a lower one. A higher roof may even clear a row that only heads seem to block, by making room for taller steps. Run again with a roof that's far too high: if that stand is clear, its height is the one to use.
 
 ## What's proved
 
-The terms are defined apart from the code: a profile that fits in src/fit.stet, a clear view in src/visibility.stet, a gap in src/room.stet, and true tables, a true summary and the lowest roof in src/meaning.stet. A stand's runs are defined by `run_steps` in src/runs.stet.
+These rules are about each row's two sight lines, to the touchline and to the high ball. **Nothing checks that the roof leaves room for people, floors or railings.** A row counts as under the roof only if its eyes are at the roof's edge or behind it.
 
 **The profile**
-- JSON that stands for a profile is read as that profile, and nothing else is accepted. This rests on the JSON library's own claims.
-- A profile that has been read is accepted exactly when its measurements fit together as NOTES.md says. The rows, railings, roof and ball are then laid out where it puts them, and just the rows that it names have their own steps.
+- A profile's JSON is read as it's written, and nothing but a profile is accepted. This rests on the JSON library's own claims.
+- Once it's read, a profile is accepted exactly when its measurements fit together as NOTES.md says.
+- The rows, railings, roof and ball are placed where the profile puts them, and only the rows that it names have their own steps.
 
-**The stand,** for every profile that's accepted
+**The stand**
 - Every step comes from its row's list.
-- Without `max_runs`, each row takes the lowest that lets it see the touchline over the rows in front, their floors and railings, and the railings on the ground. If none does, it takes the tallest.
 - The height that a row needs is rounded up, by less than 1 mm.
-- Without `max_runs`, if any choice of steps gives every row a clear view, this stand does too, and none of its rows is higher than in that choice. The same goes for any number of rows from the front.
+- Without `max_runs`, each row takes the lowest step that lets it see the touchline over the heads, floors and railings in front of that row. If no step does, it takes the tallest.
+- Without `max_runs`, if any choice of steps clears every row, this stand does too, and none of its rows is higher than in that choice. The same goes for a choice that clears only the first few rows.
 - With `max_runs`, the stand never has more runs than that, even if it's blocked.
 - If any stand within that limit is clear, this one is too, and its back row is no higher. If none is, no stand within the limit clears more rows from the front.
 
-**The report**
-- The table has one line for each row, in order, with that row's real Step and Floor.
-- It calls a row clear exactly when both its lines clear every row in front by the clearance, clear every railing and floor edge in front, and aren't above the roof, at its edge or at the eyes. The comparison is exact, so a row that the roof blocks by a fraction of a millimetre isn't called clear.
-- No line of a clear row passes through the stand itself, at any point on its way. Nor is it above the roof at any point from the edge back to the eyes.
+**The table of rows**
+- It has one line for each row, in order, with that row's real Step and Floor.
+- A row is called clear exactly when both its lines pass over every row in front by the clearance, pass over every railing and floor edge on the way, and aren't above the roof. A fraction of a millimetre short is blocked.
+- No line of a clear row passes through the stand or the roof, at any point.
 - Each Spare is the real gap at the obstacle that's named beside it, rounded down by less than 1 mm.
-- Nothing on the line to the touchline has fewer whole millimetres to spare than its limit. The same goes for a blocked line to the high ball. A clear one shows the tighter of the roof's two limits if it passes under the roof, and otherwise "nothing".
+- The touchline limit is the obstacle with the fewest whole millimetres to spare. So is the high ball limit, if that line is blocked. If it's clear, its limit is the tighter of the roof's two, or "nothing" if the row isn't under the roof.
 - No gap on either line is less than the smallest Spare that the row shows.
-- From the roof's edge back to the eyes, each line has at least its own Spare under the roof. A line that has the roof over it never shows "nothing".
-- With `max_runs`, the table of limits has a line for each limit up to it, and one for `any`. Each gives the back row's floor, or else the first blocked row, of the stand that you'd get by asking for that limit.
-- The two closing lines are true: the back row's height, the number of blocked rows, that there's no lower clear stand, and that no choice of steps clears the rows that are named. With `max_runs`, that's of the stands within the limit, and "lower" is of the back row. All but the last of those rows are clear.
-- With `--roof-height`, the height is the lowest whole one at which neither line of any row in the printed stand is above the roof, at any point from the edge back to the eyes. That holds with `max_runs` or without, and whether the stand is clear or blocked. It's the back row's line at the edge, rounded up, or its eyes if the ball is lower than they are.
+- All the way from the roof's edge back to the eyes, each line has at least its own Spare under the roof.
+
+**The rest of the report**
+- With `max_runs`, the table of limits has a line for each limit up to yours, and one for `any`. Each gives the back row's floor, or else the first blocked row, of the stand that you'd get by asking for that limit.
+- The two closing lines are true. If they say that no choice of steps clears rows 1 to 5, then none does, within `max_runs` if it's given, and this stand clears rows 1 to 4.
+- `--roof-height` gives the lowest roof, in whole millimetres, that blocks no line of the printed stand. If that stand is blocked, this says nothing about the roof that a clear one would need.
+- That height is where the back row's line to the high ball passes the edge, rounded up, or that row's eyes if the ball is lower than they are.
 - The sentence says "can be as low as" exactly when the profile's roof is at least that high, and "No row is under a roof" exactly when none is.
-- That sentence and a blank line are all that the option adds to the report. The stand, the drawing and the verdict behind the exit code don't depend on it.
+- The option adds that sentence and a blank line, and changes nothing else in the report, the drawing or the exit code.
 - Choosing the heights, checking them and writing the report can't overflow or panic.
 
 **The command**
-- For an accepted profile it prints the drawing and that report, and nothing else, or exits with 3 if the write fails. Otherwise it exits with 0 only if every row is clear, and with 1 only if no choice of steps would clear them all, within `max_runs` if it's given. This supposes that the drawing doesn't panic.
+- For an accepted profile it prints the drawing and the report, and nothing else. It exits with 0 if every row is clear, with 1 if no choice of steps (within any `max_runs`) would clear them all, and with 3 if the write fails. This supposes that the drawing doesn't panic.
 - It exits with 2 if the profile can't be read or is refused.
 
-The proofs stop at the tables' cells, which a library lines up, and at the text that's handed to standard output.
+The proofs cover what's in each table's cells and the text that's handed to standard output, but not the library that lines up the columns.
+
+To see exactly what these rules mean, read the definitions that the claims use: a profile that fits in src/fit.stet, a clear view in src/visibility.stet, a gap in src/room.stet, a true report in src/meaning.stet, and a stand's runs in `run_steps` in src/runs.stet. They're written apart from the code that they judge.
 
 ## What's only tested
 
-- The drawing, including that it doesn't panic. The tests read it back by its key, on drawn profiles. They check each eye's place and verdict, that both dotted lines are the named row's, and that floors, railings and the roof are drawn just where they'll be built.
+- The drawing, including that it doesn't panic. The tests read it back by its key, on random profiles with no own steps or limit on runs. They check each eye's place and verdict, that both dotted lines are the named row's, and that floors, railings and the roof are drawn just where they'll be built.
 - The sentences that say why a row is blocked, and which limit is named in a tie.
 - With `max_runs`, which stand is taken in a tie, which way of clearing the most rows is taken if none clears them all, and which steps the rows behind those get.
 - The table of runs, and where the two tables on runs and the sentence on the roof height come in the report.
 - That the JSON's names, defaults and ranges are the ones given here and in NOTES.md, and which railing names are allowed. Ranges and names are checked at run time, as each value is read.
 - The command line, that the profile comes from the file that it names, the wording of each refusal, and that a write which really fails is noticed.
 
-The tests also run the command on drawn profiles, and compare its whole report and exit code with a plain model and a search through every possible stand, with `--roof-height` and without. Those profiles have one to six rows, up to four railings, a roof or none, and lengths from a few millimetres to nearly 1,000 km. Some have deep rows close to the touchline, whose own floors get in the way, and some have a roof at about the height of the eyes. Some have rows with their own steps or a limit on runs, and for that limit there are also profiles of up to seven rows whose stands often tie. A script runs the built tool on 10,000 rows, with a limit and without, and checks that 300 rows, 100 step heights and 20 runs take two seconds at most.
+The tests also run the command on random profiles, and compare its whole report and exit code with a plain model and a search through every possible stand, with `--roof-height` and without. Those profiles have one to six rows, up to four railings, a roof or none, and lengths from a few millimetres to nearly 1,000 km. Some have deep rows close to the touchline, whose own floors get in the way, and some have a roof at about the height of the eyes. Some have rows with their own steps or a limit on runs, and for that limit there are also profiles of up to seven rows whose stands often tie. A script runs the built tool on 10,000 rows, with a limit and without, and checks that 300 rows, 100 step heights and 20 runs take two seconds at most.
