@@ -123,6 +123,9 @@ table RoofCase          | exit_code: u8 {
   roof_at_whole_mm      | 0
   roof_with_runs        | 0
   roof_over_blocked_row | 1
+  roof_for_taller_steps | 1
+  roof_for_lower_steps  | 1
+  roof_cannot_help      | 1
   no_roof               | 0
   roof_behind_eyes      | 0
 }

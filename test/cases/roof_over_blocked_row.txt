@@ -43,6 +43,7 @@ Row  Step  Floor  Touchline limit   Spare  High ball limit  Spare  View
 Row 2's line to the touchline is 94 mm short of the clearance over the heads in row 1.
 
 For this stand, the roof can be as low as 2420 mm.
+No roof height clears every row, so don't build to this one.
 
 The back row's floor is 200 mm above the pitch.
 Blocked rows: 1 of 2. No choice of these steps clears all of rows 1 to 2.

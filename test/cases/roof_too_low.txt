@@ -38,7 +38,7 @@ Row  Step  Floor  Touchline limit  Spare  High ball limit  Spare  View
 
 Row 8's line to the high ball is 1 mm above the roof edge.
 
-For this stand, the roof has to be raised to 5976 mm.
+For a clear stand, the roof has to be raised to 5976 mm.
 
 The back row's floor is 3100 mm above the pitch.
 Blocked rows: 1 of 8. No choice of these steps clears all of rows 1 to 8.
