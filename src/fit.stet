@@ -3,7 +3,7 @@
 import ./profile { Profile, Railing }
 
 // 1,000 km. It's written out here so that a change to the code's own limit breaks a proof.
-const longest = 1_000_000_000
+pub const longest = 1_000_000_000
 
 pub spec fn rows_fit(given: Profile) -> Bool {
   (every depth in given.row_depths { depth > given.eye_from_back })

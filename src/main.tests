@@ -2,7 +2,8 @@
 import random
 import server/scenarios { CommandResult, run_command, start_command }
 import ./model_report { model_report, most_clear_rows }
-import ./profile { Profile }
+import ./geometry { Length, max_length }
+import ./profile { Profile, RoofEdge }
 import ./samples {
   Scale, any_profile, close_steps_profile, low_roof_profile, steep_profile, varied_profile,
   with_gangways,
@@ -200,6 +201,40 @@ test "they also agree with a limit on runs" (seed: u64) with scenarios {
     for scale in Scale.all {
       for given in [any_profile(edit rng, scale), close_steps_profile(edit rng)] {
         expect_model_output(Profile { ..given, max_runs: 1 + rng.below(4) })
+      }
+    }
+  })
+}
+
+fn exit_code_with_roof_at(given: Profile, height: Length) -> Int {
+  roof = given.roof.map(edge => RoofEdge { ..edge, height })
+  Int(run_command("-", input: json.encode(Profile { ..given, roof })).exit_code)
+}
+
+// Does as a club would, and runs again with the height that it's told to build to.
+fn follow_roof_advice(given: Profile) {
+  output = run_command("--roof-height -", input: json.encode(given)).stdout
+  (_, some(advice)) = output.cut_text(" stand, the roof ") else return
+  if advice.contains("No roof height clears every row") {
+    expect exit_code_with_roof_at(given, max_length) == 1
+    return
+  }
+
+  height = advice.words().filter_map(word => word.to_int())[0]
+  expect exit_code_with_roof_at(given, height) == 0
+  expect exit_code_with_roof_at(given, height - 1) == 1
+}
+
+test "a roof height that comes with no warning is the lowest that clears every row" (seed: u64)
+    with scenarios {
+  with_tool(() => {
+    var rng = random.new(seed)
+    for scale in Scale.all {
+      low_roof = RoofEdge { distance: rng.below(60), height: rng.below(50) }
+      low_roofed = Profile { ..close_steps_profile(edit rng), roof: low_roof }
+      for given in [any_profile(edit rng, scale), low_roofed] {
+        follow_roof_advice(given)
+        follow_roof_advice(Profile { ..given, max_runs: 1 + rng.below(3) })
       }
     }
   })

@@ -1,6 +1,7 @@
 // When the report's words and numbers are true of a stand. Only claims use these definitions, and
 // they call none of the code that they judge.
 import ./design { floor_before, uses_available_steps }
+import ./fit { longest }
 import ./geometry { Length, touchline }
 import ./profile { RunLimit }
 import ./runs { run_steps }
@@ -104,17 +105,68 @@ pub spec fn has_row_under_roof(site: Site) -> Bool {
   site.roof is some(edge) and any row in site.rows { edge.distance <= row.eye }
 }
 
-pub spec fn is_true_roof_sentence(stand: Stand, text: Str) -> Bool {
+pub spec fn differs_only_in_roof_height(site: Site, other: Site) -> Bool {
+  other.rows == site.rows
+    and other.eye_height == site.eye_height
+    and other.clearance == site.clearance
+    and other.front_steps == site.front_steps
+    and other.steps == site.steps
+    and other.own_steps == site.own_steps
+    and other.railings == site.railings
+    and other.high_ball == site.high_ball
+    and other.roof?.distance == site.roof?.distance
+}
+
+// `other` is what the club gets by running again with only the roof's height changed, to one that a
+// profile may have.
+pub spec fn is_rerun(stand: Stand, other: Stand) -> Bool {
+  other.max_runs == stand.max_runs
+    and differs_only_in_roof_height(stand.site, other.site)
+    and other.site.roof is some(edge)
+    and edge.height <= longest
+}
+
+pub spec fn is_all_clear(stand: Stand) -> Bool {
+  clears(stand.site, stand.floors, stand.floors.size)
+}
+
+// A profile may have this height. Running again gives a clear stand with it or any that's higher,
+// and a blocked one with any that's lower.
+pub spec fn is_lowest_clear_roof(stand: Stand, height: Int) -> Bool {
+  height <= longest and every other: Stand {
+    if is_rerun(stand, other) and other.site.roof is some(edge) {
+      is_all_clear(other) == (edge.height >= height)
+    }
+  }
+}
+
+pub spec fn no_roof_height_clears(stand: Stand) -> Bool {
+  every other: Stand {
+    if is_rerun(stand, other) { not is_all_clear(other) }
+  }
+}
+
+pub spec fn is_true_roof_advice(stand: Stand, text: Str) -> Bool {
   opaque
 
   if not has_row_under_roof(stand.site) { return text == "No row is under a roof.\n" }
   stand.site.roof is some(edge) and any height: Int {
-    is_lowest_roof(stand, height)
-      and if edge.height >= height {
-        text == "For this stand, the roof can be as low as {height} mm.\n"
-      } else {
-        text == "For this stand, the roof has to be raised to {height} mm.\n"
-      }
+    sentence = if edge.height >= height {
+      "For this stand, the roof can be as low as {height} mm.\n"
+    } else {
+      "For this stand, the roof has to be raised to {height} mm.\n"
+    }
+
+    if is_all_clear(stand) {
+      text == sentence and is_lowest_roof(stand, height)
+    } else {
+      (text == "For a clear stand, the roof has to be raised to {height} mm.\n"
+          and edge.height < height
+          and is_lowest_clear_roof(stand, height))
+        or (text == sentence + "No roof height clears every row, so don't build to this one.\n"
+          and is_lowest_roof(stand, height)
+          and no_roof_height_clears(stand))
+    }
   }
 }
 

@@ -1,7 +1,7 @@
 // Puts a stand into words: a table of its rows, what blocks any of them, and a summary.
 import unicode
 import ./lowest { no_choice_does_better }
-import ./meaning { is_true_roof_sentence, is_true_row, is_true_summary, is_true_table }
+import ./meaning { is_true_roof_advice, is_true_row, is_true_summary, is_true_table }
 import ./roof { lowest_roof }
 import ./run_tables { limit_table, run_table }
 import ./stand { Stand }
@@ -135,7 +135,7 @@ fn blockages_of(stand: Stand, sight: Sight, subject: Str) -> Text {
 }
 
 fn roof_sentence(stand: Stand) -> Text {
-  claim is_true_roof_sentence(stand, result)
+  claim is_true_roof_advice(stand, result)
 
   if stand.site.roof is some(edge) and lowest_roof(stand) is some(lowest) {
     advice = if edge.height >= lowest { "can be as low as" } else { "has to be raised to" }
