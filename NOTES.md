@@ -1,7 +1,7 @@
 # Notes
 
 ## Open questions
-- **Is it right that `--roof-height` never gives a height below the back row's eyes?** Its ticket asks for the height at which the back row's line to the high ball passes the roof's edge. If the ball is lower than that row's eyes, the line slopes down, so a level roof at that height would be below the eyes and block the row. Take examples/club.json with a ball 10,000 mm into the pitch and 3,000 mm up: the line passes the edge at 3,871 mm, but the eyes are at 4,300 mm. To say that the roof can be that low would break rule 3, so in just that case the height that's given is the eyes'.
+- **What should a club be told if only a roof more than 1,000 km up would clear its stand?** A profile can't have that height, so running again with it would break rule 12. It's told that no roof height clears every row.
 
 ## Rules that always hold
 1. If my row is called clear, my lines to the touchline and the high ball clear every row in front by the required amount, and every railing, and never pass through the stand itself. A fraction of a millimetre short is short.
@@ -13,8 +13,10 @@
 7. The section agrees with the table. Each eye shows its own row's verdict, both dotted lines belong to the row that the key names, and nothing is drawn that won't be built.
 8. My stand never has more runs than I allowed, even when it's blocked.
 9. Each line of the table of limits is what I'd get by asking for that limit.
-10. The roof height that I'm given is for the stand that's printed, with `max_runs` or without.
+10. A roof height that I'm given "for this stand" is for the stand that's printed, with `max_runs` or without.
 11. Asking for the roof height changes nothing else: I get the same stand, section, tables and exit code.
+12. If I'm given a height "for a clear stand" and run again with just that change, every row is clear. With a millimetre less, some row is blocked.
+13. If I'm told that no roof height clears every row, none does.
 
 ## Other rules
 - Clearance is the C value, measured straight up from the eyes of each row in front. So it has to include the top of the head, and a clearance of 0 accepts a line through someone's eyes.
@@ -29,7 +31,6 @@
 - A floor that's level with the pitch has no edge, so it's never named as a limit.
 - The roof doesn't limit a row whose eyes are in front of its edge, even if they're higher than it.
 - A row whose eyes are above the roof gets one sentence on that, after any others that it has, including those on the roof edge.
-- The roof height is where the back row's line to the high ball passes the roof's edge, rounded up, or the height of that row's eyes if that's more. It's given whatever blocks the stand.
 - A railing on the ground has to be behind the touchline, and no further back than the stand's front.
 - A railing has either a `distance` or a `row` that the stand has, and never both. Its name is one line of printable text that isn't blank.
 - There has to be a row, and a height in each of `steps` and `front_steps`, and in each list of `own_steps`. That goes for `steps` even if no row uses it.

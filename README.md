@@ -53,6 +53,8 @@ A row's touchline limit is whatever its line passes with least to spare: the hea
 
 The roof is level. A row whose eyes are at the edge's distance, or further back, has two limits from it on each line: `roof edge`, and `roof at the eyes`, whose Spare is the roof's height less the eyes' height above the pitch. **Headroom above the eyes isn't checked,** so a row whose eyes are exactly at the roof's height can be clear.
 
+A blocked stand clears as many rows from the front as it can, with `max_runs` or without. **Another stand might have fewer blocked rows,** such as one that gives up a single row to keep all those behind it.
+
 It exits with 0 if every row is clear, 1 if any is blocked, 2 if the profile can't be used, and 3 if the output was lost. A closed pipe, as with `| head`, ends it with 141.
 
 ## The profile
@@ -120,19 +122,18 @@ Count is the number of steps in the run, and that table is left out if there are
 
     tmp/main --roof-height examples/club.json
 
-`--roof-height` adds one sentence and a blank line to the report, after the row table and any sentences on blocked rows, and before any tables on runs. It changes nothing else.
+`--roof-height` adds its advice and then a blank line to the report, after the row table and any sentences on blocked rows, and before any tables on runs. It changes nothing else.
 
-| If | The sentence is |
+| If | It says |
 |-|-|
-| the profile's roof is high enough | `For this stand, the roof can be as low as 5976 mm.` |
-| it's too low | `For this stand, the roof has to be raised to 5976 mm.` |
 | there's no roof, or every row's eyes are in front of its edge | `No row is under a roof.` |
+| the stand is clear | `For this stand, the roof can be as low as 5976 mm.` |
+| it's blocked, and changing only the roof's height can give a clear stand | `For a clear stand, the roof has to be raised to 5976 mm.` |
+| it's blocked whatever the roof's height | `For this stand, the roof can be as low as 5892 mm.`, or `has to be raised to` if the profile's roof is lower than that. A last line says `No roof height clears every row, so don't build to this one.` |
 
-That's the lowest roof that blocks no row, with its edge at the profile's distance. It's the height above the pitch at which the back row's line to the high ball passes the edge, rounded up to whole millimetres. If the ball is lower than the back row's eyes, it's the height of those eyes instead, **with no headroom above them.**
+A height **for this stand** is the lowest roof that blocks no row of the stand that's printed, with its edge at the profile's distance. It's the height above the pitch at which the back row's line to the high ball passes the edge, rounded up to whole millimetres. It's never below the back row's eyes, so if the ball is lower than they are, it's their height instead, **with no headroom above them.**
 
-The height is for the stand that's printed, and is given even if that stand is blocked. Without `max_runs`, raising the roof won't help a row that something else blocks.
-
-**With `max_runs`, don't build to a blocked stand's height.** The roof affects which stand is chosen, so a clear one may need a higher roof or a lower one. A higher roof may even clear a row that only heads seem to block, by making room for taller steps. Run again with a roof that's far too high: if that stand is clear, its height is the one to use.
+A height **for a clear stand** is the lowest that gives one, within any `max_runs`. Run again with it to see that stand. With `max_runs` its steps may not be the ones that were printed, since the roof affects which stand is chosen.
 
 ## What's proved
 
@@ -163,10 +164,13 @@ These rules are about each row's two sight lines, to the touchline and to the hi
 **The rest of the report**
 - With `max_runs`, the table of limits has a line for each limit up to yours, and one for `any`. Each gives the back row's floor, or else the first blocked row, of the stand that you'd get by asking for that limit.
 - The two closing lines are true. If they say that no choice of steps clears rows 1 to 5, then none does, within `max_runs` if it's given, and this stand clears rows 1 to 4.
-- `--roof-height` gives the lowest roof, in whole millimetres, that blocks no line of the printed stand. If that stand is blocked, this says nothing about the roof that a clear one would need.
+- A roof height "for this stand" is the lowest, in whole millimetres, that blocks no line of the printed stand.
 - That height is where the back row's line to the high ball passes the edge, rounded up, or that row's eyes if the ball is lower than they are.
-- The sentence says "can be as low as" exactly when the profile's roof is at least that high, and "No row is under a roof" exactly when none is.
-- The option adds that sentence and a blank line, and changes nothing else in the report, the drawing or the exit code.
+- Its sentence says "can be as low as" exactly when the profile's roof is at least that high. "No row is under a roof" is said exactly when none is.
+- A blocked stand with a row under the roof gets either a height "for a clear stand" or the warning that no roof height clears every row. A clear stand gets neither.
+- A height "for a clear stand" is above the profile's, and is one that a profile may have. With only the roof's height changed, every row is clear at that height or any higher, and some row is blocked at any lower.
+- If you're told that no roof height clears every row, none that a profile may have does.
+- `--roof-height` adds its advice and a blank line, and changes nothing else in the report, the drawing or the exit code.
 - Choosing the heights, checking them and writing the report can't overflow or panic.
 
 **The command**
@@ -182,8 +186,8 @@ To see exactly what these rules mean, read the definitions that the claims use: 
 - The drawing, including that it doesn't panic. The tests read it back by its key, on random profiles with no own steps or limit on runs. They check each eye's place and verdict, that both dotted lines are the named row's, and that floors, railings and the roof are drawn just where they'll be built.
 - The sentences that say why a row is blocked, and which limit is named in a tie.
 - With `max_runs`, which stand is taken in a tie, which way of clearing the most rows is taken if none clears them all, and which steps the rows behind those get.
-- The table of runs, and where the two tables on runs and the sentence on the roof height come in the report.
+- The table of runs, and where the two tables on runs and the advice on the roof height come in the report.
 - That the JSON's names, defaults and ranges are the ones given here and in NOTES.md, and which railing names are allowed. Ranges and names are checked at run time, as each value is read.
 - The command line, that the profile comes from the file that it names, the wording of each refusal, and that a write which really fails is noticed.
 
-The tests also run the command on random profiles, and compare its whole report and exit code with a plain model and a search through every possible stand, with `--roof-height` and without. Those profiles have one to six rows, up to four railings, a roof or none, and lengths from a few millimetres to nearly 1,000 km. Some have deep rows close to the touchline, whose own floors get in the way, and some have a roof at about the height of the eyes. Some have rows with their own steps or a limit on runs, and for that limit there are also profiles of up to seven rows whose stands often tie. A script runs the built tool on 10,000 rows, with a limit and without, and checks that 300 rows, 100 step heights and 20 runs take two seconds at most.
+The tests also run the command on random profiles, and compare its whole report and exit code with a plain model and a search through every possible stand, with `--roof-height` and without. Those profiles have one to six rows, up to four railings, a roof or none, and lengths from a few millimetres to nearly 1,000 km. Some have deep rows close to the touchline, whose own floors get in the way, and some have a roof at about the height of the eyes. Some have rows with their own steps or a limit on runs, and for that limit there are also profiles of up to seven rows whose stands often tie. Another test runs the command again with the roof height that it gave, and with a millimetre less. A script runs the built tool on 10,000 rows, with a limit and without, and checks that 300 rows, 100 step heights and 20 runs take two seconds at most.

@@ -18,7 +18,7 @@ import ./stand { Stand }
 // Finds the lowest stand from which every row sees the touchline and a high ball.
 data Options {
   profile: cli.FileOrDash,  // the side profile, as JSON in whole millimetres
-  roof_height: Bool,        // also say how high the roof has to be for this stand
+  roof_height: Bool,        // also say how high the roof has to be
 }
 
 Options is cli.Cli { profile as "PROFILE" }

@@ -66,12 +66,12 @@ test "a row whose eyes are above the roof is blocked" with scenarios {
 }
 
 // Row 8's line to this ball passes the edge at 3,871 mm, but its eyes are 4,300 mm up.
-table LowBall    | roof: Int | advice: Str           | exit_code: u8 {
-  below_the_line | 3870      | "has to be raised to" | 1
-  at_the_line    | 3871      | "has to be raised to" | 1
-  below_the_eyes | 4299      | "has to be raised to" | 1
-  at_the_eyes    | 4300      | "can be as low as"    | 0
-  above_the_eyes | 6500      | "can be as low as"    | 0
+table LowBall    | roof: Int | advice: Str                                       | exit_code: u8 {
+  below_the_line | 3870      | "For a clear stand, the roof has to be raised to" | 1
+  at_the_line    | 3871      | "For a clear stand, the roof has to be raised to" | 1
+  below_the_eyes | 4299      | "For a clear stand, the roof has to be raised to" | 1
+  at_the_eyes    | 4300      | "For this stand, the roof can be as low as"       | 0
+  above_the_eyes | 6500      | "For this stand, the roof can be as low as"       | 0
 }
 
 test "with a ball below the back row's eyes, the roof height is the eyes'" with scenarios {
@@ -79,7 +79,7 @@ test "with a ball below the back row's eyes, the roof height is the eyes'" with 
   with_tool(() => {
     input = club.replace("6500", "{low.roof}").replace("34000", "10000").replace("15000", "3000")
     result = run_command("--roof-height -", input: input)
-    expect result.stdout.contains("\n\nFor this stand, the roof {low.advice} 4300 mm.\n\n")
+    expect result.stdout.contains("\n\n{low.advice} 4300 mm.\n\n")
     expect result.exit_code == low.exit_code
   })
 }
@@ -148,9 +148,11 @@ fn report_in(output: Str) -> Text {
   with_single_spaces(words)
 }
 
-fn without_roof_sentence(output: Str) -> Text {
+fn without_roof_advice(output: Str) -> Text {
   paragraphs = output.split_text("\n\n").filter(text => {
-    not text.starts_with("For this stand, the roof ") and text != "No row is under a roof."
+    not text.starts_with("For this stand, the roof ")
+      and not text.starts_with("For a clear stand, the roof ")
+      and text != "No row is under a roof."
   })
 
   paragraphs.join("\n\n")
@@ -163,7 +165,7 @@ fn expect_model_output(given: Profile) {
 
   asked = run_command("--roof-height -", input: json.encode(given))
   expect report_in(asked.stdout) == model_report(given, with_roof_height: true)
-  expect CommandResult { ..asked, stdout: without_roof_sentence(asked.stdout) } == result
+  expect CommandResult { ..asked, stdout: without_roof_advice(asked.stdout) } == result
 
   most_clear = most_clear_rows(given)
   is_solvable = most_clear == given.row_depths.size

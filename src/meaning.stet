@@ -117,13 +117,9 @@ pub spec fn differs_only_in_roof_height(site: Site, other: Site) -> Bool {
     and other.roof?.distance == site.roof?.distance
 }
 
-// `other` is what the club gets by running again with only the roof's height changed, to one that a
-// profile may have.
+// `other` is what the club gets by running again with only the roof's height changed.
 pub spec fn is_rerun(stand: Stand, other: Stand) -> Bool {
-  other.max_runs == stand.max_runs
-    and differs_only_in_roof_height(stand.site, other.site)
-    and other.site.roof is some(edge)
-    and edge.height <= longest
+  other.max_runs == stand.max_runs and differs_only_in_roof_height(stand.site, other.site)
 }
 
 pub spec fn is_all_clear(stand: Stand) -> Bool {
@@ -150,23 +146,28 @@ pub spec fn is_true_roof_advice(stand: Stand, text: Str) -> Bool {
   opaque
 
   if not has_row_under_roof(stand.site) { return text == "No row is under a roof.\n" }
-  stand.site.roof is some(edge) and any height: Int {
-    sentence = if edge.height >= height {
-      "For this stand, the roof can be as low as {height} mm.\n"
-    } else {
-      "For this stand, the roof has to be raised to {height} mm.\n"
-    }
+  if is_all_clear(stand) { return gives_own_height(stand, text, "") }
+  warning = "No roof height clears every row, so don't build to this one.\n"
+  gives_clear_height(stand, text)
+    or (gives_own_height(stand, text, warning) and no_roof_height_clears(stand))
+}
 
-    if is_all_clear(stand) {
-      text == sentence and is_lowest_roof(stand, height)
-    } else {
-      (text == "For a clear stand, the roof has to be raised to {height} mm.\n"
-          and edge.height < height
-          and is_lowest_clear_roof(stand, height))
-        or (text == sentence + "No roof height clears every row, so don't build to this one.\n"
-          and is_lowest_roof(stand, height)
-          and no_roof_height_clears(stand))
-    }
+pub spec fn gives_own_height(stand: Stand, text: Str, ending: Str) -> Bool {
+  stand.site.roof is some(edge) and any height: Int {
+    is_lowest_roof(stand, height)
+      and if edge.height >= height {
+        text == "For this stand, the roof can be as low as {height} mm.\n" + ending
+      } else {
+        text == "For this stand, the roof has to be raised to {height} mm.\n" + ending
+      }
+  }
+}
+
+pub spec fn gives_clear_height(stand: Stand, text: Str) -> Bool {
+  stand.site.roof is some(edge) and any height: Int {
+    is_lowest_clear_roof(stand, height)
+      and edge.height < height
+      and text == "For a clear stand, the roof has to be raised to {height} mm.\n"
   }
 }
 

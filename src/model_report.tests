@@ -155,8 +155,8 @@ fn outcome(given: Profile) -> Text {
 
 // The roof has to be over both lines of every row that's under it, at the edge and at the eyes.
 // This looks at them all, and doesn't suppose that the back row needs the most.
-fn roof_sentence(given: Profile, floors: [Length]) -> Text {
-  edge = given.roof else return "No row is under a roof."
+fn roof_needed(given: Profile, floors: [Length]) -> Int? {
+  edge = try given.roof
   var heights = List<Int>()
   for row in 0..floors.size {
     eye = model_eye(given, floors, row)
@@ -168,11 +168,35 @@ fn roof_sentence(given: Profile, floors: [Length]) -> Text {
     )
   }
 
-  match heights.max() {
-    none => "No row is under a roof."
-    some(most) if edge.height < most => "For this stand, the roof has to be raised to {most} mm."
-    some(most) => "For this stand, the roof can be as low as {most} mm."
+  heights.max()
+}
+
+// The least that's needed by any stand that's allowed, and that nothing but the roof can block. A
+// profile can't have a roof that's more than 1,000 km up.
+fn roof_for_clear_stand(given: Profile) -> Int? {
+  stands = clear_fronts(Profile { ..given, roof: none }).filter(floors => {
+    runs = model_runs(given, floors).size
+    floors.size == given.row_depths.size and runs <= (given.max_runs else runs)
+  })
+
+  heights = stands.filter_map(floors => roof_needed(given, floors))
+  heights.filter(height => height <= 1_000_000_000).min()
+}
+
+fn roof_advice(given: Profile, floors: [Length], is_blocked: Bool) -> Text {
+  edge = given.roof else return "No row is under a roof.\n"
+  needed = roof_needed(given, floors) else return "No row is under a roof.\n"
+  if is_blocked and roof_for_clear_stand(given) is some(height) {
+    return "For a clear stand, the roof has to be raised to {height} mm.\n"
   }
+
+  verb = if edge.height < needed { "has to be raised to" } else { "can be as low as" }
+  var text = "For this stand, the roof {verb} {needed} mm.\n"
+  if is_blocked {
+    text += "No roof height clears every row, so don't build to this one.\n"
+  }
+
+  text
 }
 
 // All that follows the drawing, with single spaces between the table's columns.
@@ -199,7 +223,7 @@ pub fn model_report(given: Profile, with_roof_height: Bool = false) -> Text {
   }
 
   if blocked > 0 { sentences += "\n" }
-  if with_roof_height { sentences += "{roof_sentence(given, floors)}\n\n" }
+  if with_roof_height { sentences += "{roof_advice(given, floors, blocked > 0)}\n" }
   height = "The back row's floor is {floors[rows - 1]} mm above the pitch."
   "{lines}\n{sentences}{run_tables(given, floors)}{height}\n{conclusion(given, blocked)}\n"
 }

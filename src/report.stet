@@ -2,7 +2,7 @@
 import unicode
 import ./lowest { no_choice_does_better }
 import ./meaning { is_true_roof_advice, is_true_row, is_true_summary, is_true_table }
-import ./roof { lowest_roof }
+import ./roof { lowest_clear_roof, lowest_roof }
 import ./run_tables { limit_table, run_table }
 import ./stand { Stand }
 import ./view { Limit, Obstacle, Sight }
@@ -13,14 +13,14 @@ pub fn describe(stand: Stand, with_roof_height: Bool = false) -> Text {
   claim if stand.max_runs is some(limit) { result.contains(limit_table(stand.site, limit)) }
   claim never panics
 
-  roof = if with_roof_height { "{roof_sentence(stand)}\n" } else { "" }
+  roof = if with_roof_height { "{roof_advice(stand)}\n" } else { "" }
   first_part(stand) + roof + last_part(stand)
 }
 
-// Asking for the roof height adds one sentence and a blank line, and changes nothing else.
-pub proof fn roof_sentence_is_all_that_is_added(stand: Stand) {
+// Asking for the roof height adds that advice and a blank line, and changes nothing else.
+pub proof fn roof_advice_is_all_that_is_added(stand: Stand) {
   claim describe(stand, false) == first_part(stand) + last_part(stand)
-  claim describe(stand, true) == first_part(stand) + roof_sentence(stand) + "\n" + last_part(stand)
+  claim describe(stand, true) == first_part(stand) + roof_advice(stand) + "\n" + last_part(stand)
 }
 
 fn first_part(stand: Stand) -> Text { paragraph(row_table(stand)) + paragraph(blockages(stand)) }
@@ -134,14 +134,19 @@ fn blockages_of(stand: Stand, sight: Sight, subject: Str) -> Text {
   text
 }
 
-fn roof_sentence(stand: Stand) -> Text {
+fn roof_advice(stand: Stand) -> Text {
   claim is_true_roof_advice(stand, result)
 
-  if stand.site.roof is some(edge) and lowest_roof(stand) is some(lowest) {
-    advice = if edge.height >= lowest { "can be as low as" } else { "has to be raised to" }
-    "For this stand, the roof {advice} {lowest} mm.\n"
-  } else {
-    "No row is under a roof.\n"
+  (some(edge), some(lowest)) =
+    (stand.site.roof, lowest_roof(stand)) else return "No row is under a roof.\n"
+
+  advice = if edge.height >= lowest { "can be as low as" } else { "has to be raised to" }
+  sentence = "For this stand, the roof {advice} {lowest} mm.\n"
+  if stand.is_clear() { return sentence }
+
+  match lowest_clear_roof(stand) {
+    some(height) => "For a clear stand, the roof has to be raised to {height} mm.\n"
+    none => sentence + "No roof height clears every row, so don't build to this one.\n"
   }
 }
 

@@ -1,8 +1,14 @@
-// How high the roof has to be for a finished stand.
-import ./geometry { Point, touchline }
-import ./meaning { fits_under, has_row_under_roof, is_lowest_roof }
+// How high the roof has to be for a finished stand, and for a clear one.
+import ./geometry { Length, Point, max_length, touchline }
+import ./lowest { no_choice_does_better }
+import ./meaning {
+  differs_only_in_roof_height, fits_under, has_row_under_roof, is_all_clear, is_choice,
+  is_lowest_clear_roof, is_lowest_roof, is_rerun, no_roof_height_clears,
+}
+import ./runs { run_steps }
+import ./site { Site }
 import ./stand { Stand }
-import ./visibility { above, stays_under_roof }
+import ./visibility { above, has_clear_view, sees, stays_under_roof }
 
 // The lowest roof that blocks no row, with its edge at the profile's distance. It's none if no row
 // is under a roof.
@@ -45,6 +51,110 @@ pub fn lowest_roof(stand: Stand) -> Int? {
   proof back_row_decides(stand, edge, lowest)
   proof back_row_decides(stand, edge, lowest - 1)
   lowest
+}
+
+// The lowest roof under which this site gets a clear stand, within any limit on runs. It's none if
+// no height that a profile may have does that.
+//
+// The roof affects which stand is chosen, so this starts again under the highest one. That gives
+// the lowest back row of any clear stand, and a higher back row never fits under a lower roof.
+pub fn lowest_clear_roof(stand: Stand) -> Int? {
+  proved require has_row_under_roof(stand.site)
+  claim match result {
+    some(height) => is_lowest_clear_roof(stand, height)
+    none => no_roof_height_clears(stand)
+  }
+
+  // A blocked stand's roof always has to go up.
+  claim if result is some(height) and stand.site.roof is some(edge) and not is_all_clear(stand) {
+    edge.height < height
+  }
+
+  claim never panics
+
+  best = Stand.lowest(stand.site.with_roof_height(max_length), stand.max_runs)
+  lowest = try lowest_roof(best)
+  prove every other: Stand {
+    if is_rerun(stand, other) and other.site.roof is some(edge) {
+      is_all_clear(other) == (is_all_clear(best) and edge.height >= lowest)
+    }
+  } by {
+    highest_roof_decides(best, lowest, other)
+  }
+
+  proof highest_roof_decides(best, lowest, stand)
+  if best.is_clear() { lowest } else { none }
+}
+
+// Another roof gives a clear stand exactly when the highest does, and that stand fits under it.
+proof fn highest_roof_decides(best: Stand, lowest: Int, other: Stand) {
+  require is_rerun(best, other), has_row_under_roof(best.site), is_lowest_roof(best, lowest)
+  require best.site.roof?.height == max_length
+
+  spec height = other.site.roof?.height else 0
+  claim is_all_clear(other) == (is_all_clear(best) and height >= lowest)
+
+  if best.site.roof is some(highest) and other.site.roof is some(edge) {
+    if is_all_clear(other) {
+      back_row_decides(other, edge, height)
+      prove fits_under(other, height)
+      higher_roof_fits_too(other, height, max_length)
+      stays_clear_if_it_fits(other, best)
+      (back, ball) = (best.floors.size - 1, best.site.high_ball)
+      prove above(best.site, best.floors, back, ball, edge.distance, height)
+        <= above(other.site, other.floors, back, ball, edge.distance, height)
+      back_row_decides(best, highest, height)
+      if height < lowest { higher_roof_fits_too(best, height, lowest - 1) }
+    } else if is_all_clear(best) and height >= lowest {
+      higher_roof_fits_too(best, lowest, height)
+      stays_clear_if_it_fits(best, other)
+    }
+  }
+}
+
+proof fn higher_roof_fits_too(stand: Stand, height: Int, higher: Int) {
+  require fits_under(stand, height), height <= higher
+  claim fits_under(stand, higher)
+}
+
+// If a clear stand fits under another roof, the stand for that roof is clear too, and no higher.
+proof fn stays_clear_if_it_fits(stand: Stand, other: Stand) {
+  require is_rerun(stand, other), is_all_clear(stand)
+  require other.site.roof is some(edge) and fits_under(stand, edge.height)
+
+  spec back = stand.floors.size - 1
+  claim is_all_clear(other) and other.floors[back] <= stand.floors[back]
+
+  roof_changes_no_run(stand.site, other.site, stand.floors)
+  prove is_choice(other.site, other.max_runs, stand.floors)
+  prove every row in 0..stand.floors.size { has_clear_view(other.site, stand.floors, row) } by {
+    line_stays_clear(stand.site, other.site, stand.floors, row, touchline)
+    line_stays_clear(stand.site, other.site, stand.floors, row, stand.site.high_ball)
+  }
+
+  no_choice_does_better(other, other.floors.size)
+}
+
+proof fn line_stays_clear(site: Site, other: Site, floors: [Length], row: Int, target: Point) {
+  require differs_only_in_roof_height(site, other), floors.size == site.rows.size
+  require 0 <= row < floors.size, target.distance <= 0, sees(site, floors, row, target)
+  require site.roof is some(edge)
+    and other.roof is some(moved)
+    and stays_under_roof(site, floors, row, target, edge.height - moved.height)
+  claim sees(other, floors, row, target)
+
+  if other.roof is some(moved) and moved.distance <= site.rows[row].eye {
+    prove above(site, floors, row, target, moved.distance, moved.height) <= 0
+    prove above(site, floors, row, target, site.rows[row].eye, moved.height) <= 0
+  }
+}
+
+proof fn roof_changes_no_run(site: Site, other: Site, floors: [Length]) {
+  require differs_only_in_roof_height(site, other), floors.size <= site.rows.size
+  claim run_steps(other, floors) == run_steps(site, floors)
+  decreases floors.size
+
+  if floors.size > 0 { roof_changes_no_run(site, other, floors[..floors.size - 1]) }
 }
 
 // A roof is high enough for everyone exactly when it's over both the back row's eyes and the point

@@ -1,5 +1,5 @@
 import random
-import ./geometry { Length, max_length }
+import ./geometry { Length, PositiveLength, max_length }
 import ./model { model_is_clear }
 import ./profile { HighBall, Profile, RoofEdge }
 import ./samples { Scale, any_profile, terrace }
@@ -35,6 +35,25 @@ test "the roof is never below the back row's eyes, however low the ball is" {
 test "the height may be more than the longest length that a profile can have" {
   given = Profile { ..terrace(), eye_height: max_length, roof: RoofEdge { distance: 0, height: 0 } }
   expect lowest_roof(Stand.lowest(Site(given))) == max_length + 800
+}
+
+// The back row's floor is 800 mm up, and the ball is lower than its eyes.
+fn clear_roof_over_eyes(eye_height: PositiveLength) -> Int? {
+  given = Profile {
+    ..terrace(),
+    front: 800_000_000,
+    row_depths: [1, 1, 1],
+    eye_height,
+    steps: [400],
+    roof: RoofEdge { distance: 0, height: 0 },
+  }
+
+  lowest_clear_roof(Stand.lowest(Site(given)))
+}
+
+test "a height for a clear stand is never more than a profile can have" {
+  expect clear_roof_over_eyes(max_length - 800) == max_length
+  expect clear_roof_over_eyes(max_length - 799) is none
 }
 
 fn clear_rows(given: Profile, floors: [Length], roof: RoofEdge?) -> List<Bool> {

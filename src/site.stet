@@ -27,7 +27,7 @@ pub type Site {
   claim every step in @steps { step * @rows.size <= max_length }
   claim @own_steps.size == @rows.size and are_low_enough(@own_steps)
   claim @high_ball.distance <= 0
-  claim if @roof is some(edge) { edge.distance >= 0 }
+  claim if @roof is some(edge) { edge.distance >= 0 and edge.height <= max_length }
 
 pub spec fn are_in_order(rows: [Row]) -> Bool {
   every row in 0..rows.size {
@@ -214,6 +214,11 @@ fn place_railing(given: profile.Railing, rows: [Row]) -> Railing {
     }
     else => fail Misfit.railing_needs_one_place(name)
   }
+}
+
+// The same site, with its roof raised or lowered. The edge stays at its distance.
+pub fn Site.with_roof_height(self, height: Length) -> Site {
+  Site { ..self, roof: @roof.map(edge => Point { ..edge, height }) }
 }
 
 // The heights that are available for the step up to this row.

@@ -52,13 +52,14 @@ expect_text out 'Blocked rows: 9971 of 10000. No choice of these steps clears al
 test "$(grep -c '  clear$' out)" = 29
 test "$(grep -c 'eyes are [0-9]* mm above the roof\.$' out)" = 9971
 
-# The ball is far below the back row's eyes, so the roof has to be as high as they are. Asking adds
-# that sentence and a blank line, and nothing else.
+# The ball is far below the back row's eyes, so the roof has to be as high as they are, though heads
+# would still block the stand. Asking adds those two lines and a blank one, and nothing else.
 mv out plain
 eyes=$(awk '/^The back row/ { print $6 + 1200 }' plain)
 expect_exit 1 "$PROGRAM" --roof-height huge_low_roof.json
 expect_text out "For this stand, the roof has to be raised to $eyes mm."
-awk '/^For this stand/ { getline; next } { print }' out | cmp - plain
+expect_text out "No roof height clears every row, so don't build to this one."
+awk '/^For this stand/ { getline; getline; next } { print }' out | cmp - plain
 
 # Prints a profile with this many rows, a gangway, 100 step heights and a limit of 20 runs.
 limited_profile() {
@@ -80,6 +81,10 @@ expect_text out "The back row's floor is $floor mm above the pitch."
 limited_profile 300 1199 > limited_low_roof.json
 expect_exit 1 timeout 2 "$PROGRAM" limited_low_roof.json
 test "$(grep -c 'blocked at row 1$' out)" = 21
+
+# Finding the roof for a clear stand takes another search, in the same two seconds.
+expect_exit 1 timeout 2 "$PROGRAM" --roof-height limited_low_roof.json
+expect_text out "For a clear stand, the roof has to be raised to $((floor + 1200)) mm."
 
 limited_profile 10000 12000000 > huge_limited.json
 expect_exit 0 "$PROGRAM" huge_limited.json
