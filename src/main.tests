@@ -117,18 +117,19 @@ test "the worked cases give their exact output" with scenarios {
 }
 
 // These are in test/cases/ too, with their output for --roof-height.
-table RoofCase          | exit_code: u8 {
-  roof_to_spare         | 0
-  roof_too_low          | 1
-  roof_just_right       | 0
-  roof_at_whole_mm      | 0
-  roof_with_runs        | 0
-  roof_over_blocked_row | 1
-  roof_for_taller_steps | 1
-  roof_for_lower_steps  | 1
-  roof_cannot_help      | 1
-  no_roof               | 0
-  roof_behind_eyes      | 0
+table RoofCase           | exit_code: u8 {
+  roof_to_spare          | 0
+  roof_too_low           | 1
+  roof_just_right        | 0
+  roof_at_whole_mm       | 0
+  roof_with_runs         | 0
+  roof_over_blocked_row  | 1
+  roof_for_taller_steps  | 1
+  roof_for_lower_steps   | 1
+  roof_cannot_help       | 1
+  roof_with_low_headroom | 0
+  no_roof                | 0
+  roof_behind_eyes       | 0
 }
 
 test "the worked cases on the roof height give their exact output" with scenarios {

@@ -1,4 +1,4 @@
-import ./geometry { Length }
+import ./geometry { Length, PositiveLength }
 import ./profile { HighBall, Profile, RoofEdge }
 import ./samples { fence, terrace }
 import ./site { Site }
@@ -149,6 +149,42 @@ test "a level line is as close to the roof at the eyes as at the edge, and the e
   expect text.contains(
     "  1     0      0  roof at the eyes    400  roof edge           400  clear\n"
   )
+}
+
+// The ball is lower than the eyes, so the roof has to be as high as they are.
+fn advice_for_eyes_at(eye_height: PositiveLength) -> Text {
+  given = Profile { ..under_roof(2000, 5000), eye_height, steps: [600] }
+  roof_advice(Stand.lowest(Site(given)))
+}
+
+test "less than 2,000 mm above the back row's floor is pointed out" {
+  expect advice_for_eyes_at(2000) == "For this stand, the roof can be as low as 2600 mm.\n"
+  expect advice_for_eyes_at(1999) == """
+    For this stand, the roof can be as low as 2599 mm.
+    That leaves only 1999 mm above the back row's floor.
+
+    """
+}
+
+test "that comes before the warning that no roof height will do" {
+  given = Profile { ..under_roof(2000, 1000), steps: [100] }
+  expect roof_advice(Stand.lowest(Site(given))) == """
+    For this stand, the roof has to be raised to 1300 mm.
+    That leaves only 1200 mm above the back row's floor.
+    No roof height clears every row, so don't build to this one.
+
+    """
+}
+
+test "under a height for a clear stand, the room is measured from that stand's floor" {
+  given = Profile { ..under_roof(7000, 1000), row_depths: [1000, 1000, 1000], steps: [350, 400] }
+  stand = Stand.lowest(Site(given), 1)
+  expect stand.floors == [0, 350, 700]
+  expect roof_advice(stand) == """
+    For a clear stand, the roof has to be raised to 2000 mm.
+    That leaves only 1200 mm above the back row's floor.
+
+    """
 }
 
 test "a stand with no runs has only the table of limits" {
