@@ -154,21 +154,32 @@ pub spec fn is_true_roof_advice(stand: Stand, text: Str) -> Bool {
 
 pub spec fn gives_own_height(stand: Stand, text: Str, ending: Str) -> Bool {
   stand.site.roof is some(edge) and any height: Int {
+    rest = headroom_line(stand, height) + ending
     is_lowest_roof(stand, height)
       and if edge.height >= height {
-        text == "For this stand, the roof can be as low as {height} mm.\n" + ending
+        text == "For this stand, the roof can be as low as {height} mm.\n" + rest
       } else {
-        text == "For this stand, the roof has to be raised to {height} mm.\n" + ending
+        text == "For this stand, the roof has to be raised to {height} mm.\n" + rest
       }
   }
 }
 
 pub spec fn gives_clear_height(stand: Stand, text: Str) -> Bool {
   stand.site.roof is some(edge) and any height: Int {
-    is_lowest_clear_roof(stand, height)
-      and edge.height < height
-      and text == "For a clear stand, the roof has to be raised to {height} mm.\n"
+    is_lowest_clear_roof(stand, height) and edge.height < height and every other: Stand {
+      if is_rerun(stand, other) and other.site.roof is some(raised) and raised.height == height {
+        text
+          == "For a clear stand, the roof has to be raised to {height} mm.\n"
+            + headroom_line(other, height)
+      }
+    }
   }
+}
+
+// What has to follow a roof height that's given for this stand.
+spec fn headroom_line(stand: Stand, height: Int) -> Str {
+  room = height - stand.floors[stand.floors.size - 1]
+  if room < 2000 { "That leaves only {room} mm above the back row's floor.\n" } else { "" }
 }
 
 pub spec fn is_true_summary(stand: Stand, text: Str) -> Bool {

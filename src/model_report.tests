@@ -3,7 +3,7 @@
 import ./geometry { Length }
 import ./model { every_stand, height_at, model_eye, model_is_clear, model_steps }
 import ./model_runs { best_front, clear_fronts, is_skipped, model_runs }
-import ./profile { Profile }
+import ./profile { Profile, RoofEdge }
 
 type Kind = heads | railing | floor_edge | roof_edge | roof_at_eyes
 
@@ -183,15 +183,22 @@ fn roof_for_clear_stand(given: Profile) -> Int? {
   heights.filter(height => height <= 1_000_000_000).min()
 }
 
+fn headroom(floors: [Length], height: Int) -> Text {
+  back_floor = floors[floors.size - 1]
+  if height >= back_floor + 2000 { return "" }
+  "That leaves only {height - back_floor} mm above the back row's floor.\n"
+}
+
 fn roof_advice(given: Profile, floors: [Length], is_blocked: Bool) -> Text {
   edge = given.roof else return "No row is under a roof.\n"
   needed = roof_needed(given, floors) else return "No row is under a roof.\n"
   if is_blocked and roof_for_clear_stand(given) is some(height) {
-    return "For a clear stand, the roof has to be raised to {height} mm.\n"
+    raised = chosen_floors(Profile { ..given, roof: RoofEdge { ..edge, height } })
+    return "For a clear stand, the roof has to be raised to {height} mm.\n{headroom(raised, height)}"
   }
 
   verb = if edge.height < needed { "has to be raised to" } else { "can be as low as" }
-  var text = "For this stand, the roof {verb} {needed} mm.\n"
+  var text = "For this stand, the roof {verb} {needed} mm.\n{headroom(floors, needed)}"
   if is_blocked {
     text += "No roof height clears every row, so don't build to this one.\n"
   }
