@@ -51,7 +51,7 @@ Every row is clear, and these steps make no lower stand that is.
 
 A row's touchline limit is whatever its line passes with least to spare: the heads in a row in front, a railing, the front edge of a raised floor (its own included), or the roof. Its high ball limit is the roof, unless something else blocks that line by more. "Spare" is the vertical gap there in mm, beyond any required clearance, and is negative if the line is blocked. A blocked row also gets a sentence that says why.
 
-The roof is level. A row whose eyes are at the edge's distance, or further back, has two limits from it on each line: `roof edge`, and `roof at the eyes`, whose Spare is the roof's height less the eyes' height above the pitch. **Headroom above the eyes isn't checked,** so a row whose eyes are exactly at the roof's height can be clear.
+The roof is level. A row whose eyes are at the edge's distance, or further back, has two limits from it on each line: `roof edge`, and `roof at the eyes`, whose Spare is the roof's height less the eyes' height above the pitch. **A verdict takes no account of headroom,** so a row whose eyes are exactly at the roof's height can be clear.
 
 A blocked stand clears as many rows from the front as it can, with `max_runs` or without. **Another stand might have fewer blocked rows,** such as one that gives up a single row to keep all those behind it.
 
@@ -131,9 +131,11 @@ Count is the number of steps in the run, and that table is left out if there are
 | it's blocked, and changing only the roof's height can give a clear stand | `For a clear stand, the roof has to be raised to 5976 mm.` |
 | it's blocked whatever the roof's height | `For this stand, the roof can be as low as 5892 mm.`, or `has to be raised to` if the profile's roof is lower than that. A last line says `No roof height clears every row, so don't build to this one.` |
 
-A height **for this stand** is the lowest roof that blocks no row of the stand that's printed, with its edge at the profile's distance. It's the height above the pitch at which the back row's line to the high ball passes the edge, rounded up to whole millimetres. It's never below the back row's eyes, so if the ball is lower than they are, it's their height instead, **with no headroom above them.**
+A height **for this stand** is the lowest roof that blocks no row of the stand that's printed, with its edge at the profile's distance. It's the height above the pitch at which the back row's line to the high ball passes the edge, rounded up to whole millimetres. It's never below the back row's eyes, so if the ball is lower than they are, it's their height instead.
 
 A height **for a clear stand** is the lowest that gives one, within any `max_runs`. Run again with it to see that stand. With `max_runs` its steps may not be the ones that were printed, since the roof affects which stand is chosen.
+
+If either height is less than 2000 mm above the back row's floor, in the stand that it's for, the next line says so, as in `That leaves only 1353 mm above the back row's floor.` That changes no height, verdict or exit code, and **nothing else checks headroom.**
 
 ## What's proved
 
@@ -170,6 +172,7 @@ These rules are about each row's two sight lines, to the touchline and to the hi
 - A blocked stand with a row under the roof gets either a height "for a clear stand" or the warning that no roof height clears every row. A clear stand gets neither.
 - A height "for a clear stand" is above the profile's, and is one that a profile may have. With only the roof's height changed, every row is clear at that height or any higher, and some row is blocked at any lower.
 - If you're told that no roof height clears every row, none that a profile may have does.
+- Either height is followed by the line on headroom exactly when it's less than 2000 mm above the back row's floor, and that line gives the real gap. For a height "for a clear stand", it's the floor that you get by running again with it.
 - `--roof-height` adds its advice and a blank line, and changes nothing else in the report, the drawing or the exit code.
 - Choosing the heights, checking them and writing the report can't overflow or panic.
 

@@ -79,7 +79,9 @@ test "with a ball below the back row's eyes, the roof height is the eyes'" with 
   with_tool(() => {
     input = club.replace("6500", "{low.roof}").replace("34000", "10000").replace("15000", "3000")
     result = run_command("--roof-height -", input: input)
-    expect result.stdout.contains("\n\n{low.advice} 4300 mm.\n\n")
+    expect result.stdout.contains(
+      "\n\n{low.advice} 4300 mm.\nThat leaves only 1200 mm above the back row's floor.\n\n"
+    )
     expect result.exit_code == low.exit_code
   })
 }

@@ -1,4 +1,4 @@
-import ./geometry { Length, PositiveLength }
+import ./geometry { PositiveLength }
 import ./profile { HighBall, Profile, RoofEdge }
 import ./samples { fence, terrace }
 import ./site { Site }

@@ -53,46 +53,60 @@ pub fn lowest_roof(stand: Stand) -> Int? {
   lowest
 }
 
+// A roof's height, and the back row's floor in the stand that's built under it.
+pub data ClearRoof { height: Int, back_floor: Length }
+
 // The lowest roof under which this site gets a clear stand, within any limit on runs. It's none if
 // no height that a profile may have does that.
 //
 // The roof affects which stand is chosen, so this starts again under the highest one. That gives
 // the lowest back row of any clear stand, and a higher back row never fits under a lower roof.
-pub fn lowest_clear_roof(stand: Stand) -> Int? {
+pub fn lowest_clear_roof(stand: Stand) -> ClearRoof? {
   proved require has_row_under_roof(stand.site)
   claim match result {
-    some(height) => is_lowest_clear_roof(stand, height)
+    some(roof) => is_lowest_clear_roof(stand, roof.height)
     none => no_roof_height_clears(stand)
   }
 
   // A blocked stand's roof always has to go up.
-  claim if result is some(height) and stand.site.roof is some(edge) and not is_all_clear(stand) {
-    edge.height < height
+  claim if result is some(roof) and stand.site.roof is some(edge) and not is_all_clear(stand) {
+    edge.height < roof.height
+  }
+
+  claim every other: Stand {
+    if result is some(roof) and is_rerun(stand, other) and is_all_clear(other) {
+      other.floors[other.floors.size - 1] == roof.back_floor
+    }
   }
 
   claim never panics
 
   best = Stand.lowest(stand.site.with_roof_height(max_length), stand.max_runs)
   lowest = try lowest_roof(best)
+  back_floor = best.floors[best.floors.size - 1]
   prove every other: Stand {
     if is_rerun(stand, other) and other.site.roof is some(edge) {
       is_all_clear(other) == (is_all_clear(best) and edge.height >= lowest)
+        and if is_all_clear(other) { other.floors[other.floors.size - 1] == back_floor }
     }
   } by {
     highest_roof_decides(best, lowest, other)
   }
 
   proof highest_roof_decides(best, lowest, stand)
-  if best.is_clear() { lowest } else { none }
+  if best.is_clear() { ClearRoof { height: lowest, back_floor } } else { none }
 }
 
 // Another roof gives a clear stand exactly when the highest does, and that stand fits under it.
+// Their back rows are then at the same height.
 proof fn highest_roof_decides(best: Stand, lowest: Int, other: Stand) {
   require is_rerun(best, other), has_row_under_roof(best.site), is_lowest_roof(best, lowest)
   require best.site.roof?.height == max_length
 
   spec height = other.site.roof?.height else 0
+  spec back = best.floors.size - 1
   claim is_all_clear(other) == (is_all_clear(best) and height >= lowest)
+  claim if is_all_clear(other) { other.floors[back] == best.floors[back] }
 
   if best.site.roof is some(highest) and other.site.roof is some(edge) {
     if is_all_clear(other) {
@@ -100,12 +114,14 @@ proof fn highest_roof_decides(best: Stand, lowest: Int, other: Stand) {
       prove fits_under(other, height)
       higher_roof_fits_too(other, height, max_length)
       stays_clear_if_it_fits(other, best)
-      (back, ball) = (best.floors.size - 1, best.site.high_ball)
+      ball = best.site.high_ball
       prove above(best.site, best.floors, back, ball, edge.distance, height)
         <= above(other.site, other.floors, back, ball, edge.distance, height)
       back_row_decides(best, highest, height)
       if height < lowest { higher_roof_fits_too(best, height, lowest - 1) }
-    } else if is_all_clear(best) and height >= lowest {
+    }
+
+    if is_all_clear(best) and height >= lowest {
       higher_roof_fits_too(best, lowest, height)
       stays_clear_if_it_fits(best, other)
     }

@@ -48,7 +48,7 @@ fn clear_roof_over_eyes(eye_height: PositiveLength) -> Int? {
     roof: RoofEdge { distance: 0, height: 0 },
   }
 
-  lowest_clear_roof(Stand.lowest(Site(given)))
+  lowest_clear_roof(Stand.lowest(Site(given)))?.height
 }
 
 test "a height for a clear stand is never more than a profile can have" {

@@ -53,13 +53,14 @@ test "$(grep -c '  clear$' out)" = 29
 test "$(grep -c 'eyes are [0-9]* mm above the roof\.$' out)" = 9971
 
 # The ball is far below the back row's eyes, so the roof has to be as high as they are, though heads
-# would still block the stand. Asking adds those two lines and a blank one, and nothing else.
+# would still block the stand. Asking adds those three lines and a blank one, and nothing else.
 mv out plain
 eyes=$(awk '/^The back row/ { print $6 + 1200 }' plain)
 expect_exit 1 "$PROGRAM" --roof-height huge_low_roof.json
 expect_text out "For this stand, the roof has to be raised to $eyes mm."
+expect_text out "That leaves only 1200 mm above the back row's floor."
 expect_text out "No roof height clears every row, so don't build to this one."
-awk '/^For this stand/ { getline; getline; next } { print }' out | cmp - plain
+awk '/^For this stand/ { getline; getline; getline; next } { print }' out | cmp - plain
 
 # Prints a profile with this many rows, a gangway, 100 step heights and a limit of 20 runs.
 limited_profile() {
