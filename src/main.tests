@@ -130,6 +130,7 @@ table RoofCase           | exit_code: u8 {
   roof_for_lower_steps   | 1
   roof_cannot_help       | 1
   roof_with_low_headroom | 0
+  roof_at_back_edge      | 0
   no_roof                | 0
   roof_behind_eyes       | 0
 }
@@ -269,6 +270,27 @@ test "measurements that don't fit together are explained" with scenarios {
   with_tool(() => {
     input = club.replace(mistake.before, mistake.after)
     expect run_command("-", input: input) == refusal(mistake.message)
+  })
+}
+
+// The back row's eyes are 11,650 mm from the touchline, and its back edge is 11,800 mm.
+fn club_with_roof(distance: Int, height: Int) -> Text {
+  club.replace("4500", "{distance}").replace("6500", "{height}")
+}
+
+test "a roof that begins between the back row's eyes and the back edge is refused" with scenarios {
+  input = club_with_roof(each(11_651, 11_799), each(0, 3000, 20_000))
+  with_tool(() => {
+    expect run_command("-", input: input)
+      == refusal("the roof's edge can't be between the back row's eyes and the stand's back edge")
+  })
+}
+
+test "a roof may begin at those eyes or at the back edge" with scenarios {
+  with_tool(() => {
+    expect run_command("-", input: club_with_roof(11_650, 3000)).exit_code == 1
+    expect run_command("-", input: club_with_roof(11_650, 4300)).exit_code == 0
+    expect run_command("-", input: club_with_roof(11_800, 3000)).exit_code == 0
   })
 }
 
