@@ -31,8 +31,16 @@ pub spec fn railing_fits(railing: Railing, front: Int, row_count: Int) -> Bool {
   }
 }
 
+spec fn roof_fits(given: Profile) -> Bool {
+  back = given.front + given.row_depths.sum()
+  if given.roof is some(edge) {
+    edge.distance <= back - given.eye_from_back or edge.distance >= back
+  }
+}
+
 pub spec fn fits_together(given: Profile) -> Bool {
   rows_fit(given)
+    and roof_fits(given)
     and steps_fit(given)
     and own_steps_fit(given)
     and every railing in given.railings {

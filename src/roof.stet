@@ -8,7 +8,7 @@ import ./meaning {
 import ./runs { run_steps }
 import ./site { Site }
 import ./stand { Stand }
-import ./visibility { above, has_clear_view, sees, stays_under_roof }
+import ./visibility { above, has_clear_view, sees, stays_under_roof, top_of }
 
 // The lowest roof that blocks no row, with its edge at the profile's distance. It's none if no row
 // is under a roof.
@@ -201,6 +201,24 @@ proof fn back_row_decides(stand: Stand, edge: Point, height: Int) {
   } else {
     prove above(site, floors, back, site.high_ball, edge.distance, height) > 0
       or above(site, floors, back, site.high_ball, site.rows[back].eye, height) > 0
+  }
+}
+
+// If a stand is called clear, its roof runs into no floor or railing that it's over.
+pub proof fn roof_is_above_clear_stand(stand: Stand, edge: Point) {
+  require is_all_clear(stand), stand.site.roof == edge
+  claim every at, row in stand.site.rows {
+    if edge.distance < row.back { stand.floors[at] < edge.height }
+  }
+
+  claim every railing in stand.site.railings {
+    if edge.distance <= railing.distance { top_of(railing, stand.floors) <= edge.height }
+  }
+
+  back = stand.floors.size - 1
+  prove has_clear_view(stand.site, stand.floors, back)
+  prove every row in 0..stand.floors.size { stand.floors[row] <= stand.floors[back] } by {
+    floors_never_fall(stand, row, back)
   }
 }
 
