@@ -36,6 +36,7 @@
 - There has to be a row, and a height in each of `steps` and `front_steps`, and in each list of `own_steps`. That goes for `steps` even if no row uses it.
 - Own steps can't be for row 1, for a row that the stand doesn't have, or twice for one row. They may be listed in any order.
 - Each row has to be deeper than `eye_from_back`, and `front` and `eye_height` can't be 0.
+- A roof's edge can't be behind the back row's eyes but in front of the stand's back edge, whatever its height.
 - No length is negative, so a sunken front row is refused, and so is a roof that reaches past the touchline.
 - To keep the arithmetic exact, no length may pass 1,000 km. Nor may the stand's back edge, or the tallest step in any list times the number of rows.
 - A profile with an unknown or repeated name is refused. So is a number with a point or an exponent, even `90.0`.

@@ -91,7 +91,7 @@ Lengths are whole millimetres. A `distance` runs from the touchline toward the s
 | `own_steps` | Optional, for a gangway. With `[{"row": 5, "steps": [600, 750]}]`, the step up to row 5 comes from that list in place of `steps`. |
 | `max_runs` | Optional, from 1 to 20. The most runs of equal steps that the stand may have. |
 | `railings` | Optional. Each stands on the ground at a `distance`, or on the front edge of a `row`, counted from 1. Its `height` is above what it stands on. |
-| `roof` | Optional. The underside of its front edge, with its `height` above the pitch. The underside runs back from there at the same height, over the whole stand. |
+| `roof` | Optional. The underside of its front edge, with its `height` above the pitch. The underside runs back from there at the same height, over the whole stand. An edge that's behind the back row's eyes but in front of the stand's back edge is refused. |
 | `high_ball` | How far the ball is beyond the touchline, and how high. |
 
 ## A few runs of equal steps
@@ -139,7 +139,7 @@ If either height is less than 2000 mm above the back row's floor, in the stand t
 
 ## What's proved
 
-These rules are about each row's two sight lines, to the touchline and to the high ball. **Nothing checks that the roof leaves room for people, floors or railings.** A row counts as under the roof only if its eyes are at the roof's edge or behind it.
+These rules are about each row's two sight lines, to the touchline and to the high ball. **A clear row may have no room to stand up in.** A row counts as under the roof only if its eyes are at the roof's edge or behind it.
 
 **The profile**
 - A profile's JSON is read as it's written, and nothing but a profile is accepted. This rests on the JSON library's own claims.
@@ -158,6 +158,7 @@ These rules are about each row's two sight lines, to the touchline and to the hi
 - It has one line for each row, in order, with that row's real Step and Floor.
 - A row is called clear exactly when both its lines pass over every row in front by the clearance, pass over every railing and floor edge on the way, and aren't above the roof. A fraction of a millimetre short is blocked.
 - No line of a clear row passes through the stand or the roof, at any point.
+- If every row is clear, the roof is above every floor that it's over, and isn't below the top of any railing that it's over.
 - Each Spare is the real gap at the obstacle that's named beside it, rounded down by less than 1 mm.
 - The touchline limit is the obstacle with the fewest whole millimetres to spare. So is the high ball limit, if that line is blocked. If it's clear, its limit is the tighter of the roof's two, or "nothing" if the row isn't under the roof.
 - No gap on either line is less than the smallest Spare that the row shows.

@@ -37,6 +37,17 @@ fn Scale.draw(self, edit rng: random.Rng, least: Int, below: Int) -> Length {
   (least + rng.below(below - least)) * @unit + rng.below(@spread)
 }
 
+// A roof that begins between the back row's eyes and the back edge is refused, so this moves it to
+// the back edge.
+fn with_allowed_roof(given: Profile) -> Profile {
+  back = given.front + given.row_depths.sum()
+  if given.roof is some(edge) and back - given.eye_from_back < edge.distance < back {
+    return Profile { ..given, roof: RoofEdge { ..edge, distance: back } }
+  }
+
+  given
+}
+
 // One to six rows, up to four railings of either kind, and sometimes no roof. It keeps every rule.
 pub fn varied_profile(edit rng: random.Rng, scale: Scale) -> Profile {
   rows = 1 + rng.below(6)
@@ -52,7 +63,7 @@ pub fn varied_profile(edit rng: random.Rng, scale: Scale) -> Profile {
   })
 
   roof = RoofEdge { distance: scale.draw(edit rng, 0, 45), height: scale.draw(edit rng, 3, 50) }
-  Profile {
+  with_allowed_roof(Profile {
     front,
     row_depths: List.filled_by(rows, _ => scale.draw(edit rng, 2, 5)),
     eye_height: scale.draw(edit rng, 4, 8),
@@ -66,19 +77,19 @@ pub fn varied_profile(edit rng: random.Rng, scale: Scale) -> Profile {
       into_pitch: scale.draw(edit rng, 0, 50),
       height: scale.draw(edit rng, 0, 50),
     },
-  }
+  })
 }
 
 // The same, but with deep rows close to the touchline, where the stand often gets in its own way.
 pub fn steep_profile(edit rng: random.Rng, scale: Scale) -> Profile {
   given = varied_profile(edit rng, scale)
-  Profile {
+  with_allowed_roof(Profile {
     ..given,
     front: scale.draw(edit rng, 2, 8),
     row_depths: given.row_depths.map(_ => scale.draw(edit rng, 2, 7)),
     front_steps: given.front_steps.map(_ => scale.draw(edit rng, 0, 8)),
     railings: given.railings.filter(railing => railing.row is not none),
-  }
+  })
 }
 
 // The same, but with a low ball and a roof at about the height of the eyes, so that lines often
@@ -87,14 +98,14 @@ pub fn low_roof_profile(edit rng: random.Rng, scale: Scale) -> Profile {
   given = varied_profile(edit rng, scale)
   rows_ahead = rng.below(given.row_depths.size)
   eye = given.front + given.row_depths[..rows_ahead + 1].sum() - given.eye_from_back
-  Profile {
+  with_allowed_roof(Profile {
     ..given,
     roof: RoofEdge {
       distance: if rng.below(4) == 0 { eye } else { scale.draw(edit rng, 0, 20) },
       height: scale.draw(edit rng, 4, 20),
     },
     high_ball: HighBall { ..given.high_ball, height: scale.draw(edit rng, 0, 8) },
-  }
+  })
 }
 
 // The same profile, but about a quarter of the rows behind the first have steps of their own.

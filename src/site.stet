@@ -28,6 +28,9 @@ pub type Site {
   claim @own_steps.size == @rows.size and are_low_enough(@own_steps)
   claim @high_ball.distance <= 0
   claim if @roof is some(edge) { edge.distance >= 0 and edge.height <= max_length }
+  claim if @roof is some(edge) {
+    edge.distance <= @rows[@rows.size - 1].eye or edge.distance >= @rows[@rows.size - 1].back
+  }
 
 pub spec fn are_in_order(rows: [Row]) -> Bool {
   every row in 0..rows.size {
@@ -62,6 +65,7 @@ pub type Misfit =
   | own_steps_for_missing_row(number: Int)
   | own_steps_repeated(number: Int)
   | own_steps_too_tall
+  | roof_behind_back_row_eyes
 
 pub fn Misfit.message(self) -> Text {
   limit = "{max_length.with_commas()} mm"
@@ -77,6 +81,8 @@ pub fn Misfit.message(self) -> Text {
     :own_steps_repeated(number) => "own_steps has row {number} twice"
     :own_steps_too_tall =>
       "in own_steps, the tallest step times the number of rows is more than {limit}"
+    :roof_behind_back_row_eyes =>
+      "the roof's edge can't be between the back row's eyes and the stand's back edge"
   }
 }
 
@@ -118,13 +124,21 @@ pub fn Site.new(given: Profile) -> Site {
   }
 
   railings = given.railings.map(railing => place_railing(railing, rows))
+  own_steps = own_steps_by_row(given)
+
+  // Such a roof is over the stand but over nobody's eyes, so no sight line would check it.
+  back_row = rows[rows.size - 1]
+  if given.roof is some(edge) and back_row.eye < edge.distance < back_row.back {
+    fail Misfit.roof_behind_back_row_eyes
+  }
+
   Site {
     rows,
     eye_height: given.eye_height,
     clearance: given.clearance,
     front_steps: given.front_steps,
     steps: given.steps,
-    own_steps: own_steps_by_row(given),
+    own_steps,
     railings,
     roof: given.roof.map(edge => Point { distance: edge.distance, height: edge.height }),
     high_ball: Point { distance: -given.high_ball.into_pitch, height: given.high_ball.height },
@@ -162,6 +176,10 @@ fn lay_out_rows(given: Profile) -> List<Row> {
   claim succeeds == rows_fit(given)
   claim if succeeds {
     result.size == given.row_depths.size and has_given_rows(result, given) and are_in_order(result)
+  }
+
+  claim if succeeds {
+    result[result.size - 1].back == given.front + given.row_depths.sum()
   }
 
   var rows = List<Row>()
