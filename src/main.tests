@@ -95,14 +95,15 @@ test "--roof-height is in the help, takes no value, and may follow the profile" 
 }
 
 // Each has a profile and its whole output in test/cases/.
-table Case           | exit_code: u8 {
-  gangway            | 0
-  three_runs         | 0
-  gangway_in_one_run | 0
-  blocked_by_roof    | 1
-  blocked_at_front   | 1
-  tie_on_floors      | 0
-  tie_on_runs        | 0
+table Case                | exit_code: u8 {
+  gangway                 | 0
+  three_runs              | 0
+  gangway_in_one_run      | 0
+  blocked_by_roof         | 1
+  blocked_at_front        | 1
+  blocked_by_two_railings | 1
+  tie_on_floors           | 0
+  tie_on_runs             | 0
 }
 
 fn case_file(name: Str) -> Text {

@@ -1,6 +1,6 @@
 import ./geometry { PositiveLength }
 import ./profile { HighBall, Profile, RoofEdge }
-import ./samples { fence, terrace }
+import ./samples { fence, rail, terrace }
 import ./site { Site }
 
 fn report_on(given: Profile) -> Text { describe(Stand.lowest(Site(given))) }
@@ -46,6 +46,26 @@ test "each kind of thing that blocks a line is named" {
     "Row 2's line to the touchline is 100 mm short of the clearance over the heads in row 1."
   )
   expect text.contains("Row 2's line to the touchline is 10 mm below the top of the fence.")
+}
+
+// The eyes are 5 m from the touchline and 1,200 mm up. The line to the high ball rises 1 in 2.
+test "every railing that blocks a line is named, in the profile's order" {
+  railings = [
+    rail(1, 1800),
+    fence(1000, 240),
+    fence(2000, 500),
+    fence(3000, 2900),
+    fence(2000, 500),
+  ]
+  text = report_on(Profile { ..terrace(), row_depths: [1000], railings })
+  expect text.split_text("\n\n").get(1) == """
+    Row 1's line to the touchline is 840 mm below the top of the rail.
+    Row 1's line to the touchline is 20 mm below the top of the fence.
+    Row 1's line to the touchline is 2180 mm below the top of the fence.
+    Row 1's line to the touchline is 20 mm below the top of the fence.
+    Row 1's line to the high ball is 100 mm below the top of the rail.
+    Row 1's line to the high ball is 700 mm below the top of the fence.
+    """
 }
 
 test "the summary says where the steps run out" {
