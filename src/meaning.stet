@@ -4,6 +4,7 @@ import ./design { floor_before, uses_available_steps }
 import ./fit { longest }
 import ./geometry { Length, touchline }
 import ./profile { RunLimit }
+import ./room { Line }
 import ./runs { run_steps }
 import ./site { Site }
 import ./stand { Stand }
@@ -50,6 +51,28 @@ spec fn names(site: Site, obstacle: Obstacle, name: Str) -> Bool {
     :floor_edge(row) => name == "floor edge of row {row + 1}"
     :roof_edge => name == "roof edge"
     :roof_at_eyes => name == "roof at the eyes"
+  }
+}
+
+// The text has a sentence on each railing that blocks either of this row's lines.
+pub spec fn names_blocking_railings(stand: Stand, row: Int, text: Str) -> Bool {
+  require 0 <= row < stand.floors.size
+
+  names_railings_on(stand.line(row, touchline), "Row {row + 1}'s line to the touchline", text)
+    and names_railings_on(
+      stand.line(row, stand.site.high_ball),
+      "Row {row + 1}'s line to the high ball",
+      text,
+    )
+}
+
+pub spec fn names_railings_on(line: Line, subject: Str, text: Str) -> Bool {
+  every at, railing in line.site.railings {
+    if line.passes(:railing(at)) and line.spare(:railing(at)) < 0 {
+      text.contains(
+        "{subject} is {-line.spare(:railing(at))} mm below the top of the {railing.name}.\n"
+      )
+    }
   }
 }
 

@@ -98,10 +98,20 @@ fn tightest(found: [Gap]) -> Text {
 fn faults(found: [Gap], subject: Str) -> Text {
   var text = ""
   for kind in [Kind.heads, :railing, :floor_edge, :roof_edge] {
-    worst = found.filter(gap => gap.kind == kind and gap.spare < 0).sorted_by(gap => gap.spare)
-    gap = worst.first() else continue
+    blocking = found.filter(gap => gap.kind == kind and gap.spare < 0)
+    worst_first = blocking.sorted_by(gap => gap.spare)
+
+    // `gaps` lists the railings from the profile's last to its first.
+    named: List<Gap> = if kind == :railing {
+      blocking.reversed()
+    } else {
+      copy worst_first.first_items(1)
+    }
+
     fault = ["short of the clearance over", "below the top of", "below", "above"][Int(kind)]
-    text += "{subject} is {-gap.spare} mm {fault} the {gap.name}.\n"
+    for gap in named {
+      text += "{subject} is {-gap.spare} mm {fault} the {gap.name}.\n"
+    }
   }
 
   text

@@ -2,7 +2,9 @@
 import unicode
 import ./geometry { Length }
 import ./lowest { no_choice_does_better }
-import ./meaning { is_true_roof_advice, is_true_row, is_true_summary, is_true_table }
+import ./meaning {
+  is_true_roof_advice, is_true_row, is_true_summary, is_true_table, names_blocking_railings,
+}
 import ./roof { lowest_clear_roof, lowest_roof }
 import ./run_tables { limit_table, run_table }
 import ./stand { Stand }
@@ -12,6 +14,7 @@ import ./visibility
 pub fn describe(stand: Stand, with_roof_height: Bool = false) -> Text {
   claim result.starts_with(row_table(stand)) and result.ends_with(summary(stand))
   claim if stand.max_runs is some(limit) { result.contains(limit_table(stand.site, limit)) }
+  claim every row in 0..stand.floors.size { names_blocking_railings(stand, row, result) }
   claim never panics
 
   roof = if with_roof_height { "{roof_advice(stand)}\n" } else { "" }
