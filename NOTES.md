@@ -17,6 +17,7 @@
 11. Asking for the roof height changes nothing else: I get the same stand, section, tables and exit code.
 12. If I'm given a height "for a clear stand" and run again with just that change, every row is clear. With a millimetre less, some row is blocked.
 13. If I'm told that no roof height clears every row, none does.
+14. Every railing that blocks one of my lines is named.
 
 ## Other rules
 - Clearance is the C value, measured straight up from the eyes of each row in front. So it has to include the top of the head, and a clearance of 0 accepts a line through someone's eyes.
@@ -30,6 +31,7 @@
 - Railings are solid, so nobody sees through or under one.
 - A floor that's level with the pitch has no edge, so it's never named as a limit.
 - The roof doesn't limit a row whose eyes are in front of its edge, even if they're higher than it.
+- The sentences on a blocked line come in the order heads, railings, floor edge, roof edge.
 - A row whose eyes are above the roof gets one sentence on that, after any others that it has, including those on the roof edge.
 - A railing on the ground has to be behind the touchline, and no further back than the stand's front.
 - A railing has either a `distance` or a `row` that the stand has, and never both. Its name is one line of printable text that isn't blank.

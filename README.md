@@ -49,7 +49,7 @@ The back row's floor is 3100 mm above the pitch.
 Every row is clear, and these steps make no lower stand that is.
 ```
 
-A row's touchline limit is whatever its line passes with least to spare: the heads in a row in front, a railing, the front edge of a raised floor (its own included), or the roof. Its high ball limit is the roof, unless something else blocks that line by more. "Spare" is the vertical gap there in mm, beyond any required clearance, and is negative if the line is blocked. A blocked row also gets a sentence that says why.
+A row's touchline limit is whatever its line passes with least to spare: the heads in a row in front, a railing, the front edge of a raised floor (its own included), or the roof. Its high ball limit is the roof, unless something else blocks that line by more. "Spare" is the vertical gap there in mm, beyond any required clearance, and is negative if the line is blocked. A blocked row also gets sentences that say why: one for each railing that blocks a line, in the profile's order, but only one each for the worst heads and the worst floor edge.
 
 The roof is level. A row whose eyes are at the edge's distance, or further back, has two limits from it on each line: `roof edge`, and `roof at the eyes`, whose Spare is the roof's height less the eyes' height above the pitch. **A verdict takes no account of headroom,** so a row whose eyes are exactly at the roof's height can be clear.
 
@@ -165,6 +165,7 @@ These rules are about each row's two sight lines, to the touchline and to the hi
 - All the way from the roof's edge back to the eyes, each line has at least its own Spare under the roof.
 
 **The rest of the report**
+- Every railing that blocks a line has a sentence with its name, the row, the line and the real gap.
 - With `max_runs`, the table of limits has a line for each limit up to yours, and one for `any`. Each gives the back row's floor, or else the first blocked row, of the stand that you'd get by asking for that limit.
 - The two closing lines are true. If they say that no choice of steps clears rows 1 to 5, then none does, within `max_runs` if it's given, and this stand clears rows 1 to 4.
 - A roof height "for this stand" is the lowest, in whole millimetres, that blocks no line of the printed stand.
@@ -188,7 +189,7 @@ To see exactly what these rules mean, read the definitions that the claims use: 
 ## What's only tested
 
 - The drawing, including that it doesn't panic. The tests read it back by its key, on random profiles with no own steps or limit on runs. They check each eye's place and verdict, that both dotted lines are the named row's, and that floors, railings and the roof are drawn just where they'll be built.
-- The sentences that say why a row is blocked, and which limit is named in a tie.
+- The other sentences that say why a row is blocked, the order of them all, that there are none to spare, and which limit is named in a tie.
 - With `max_runs`, which stand is taken in a tie, which way of clearing the most rows is taken if none clears them all, and which steps the rows behind those get.
 - The table of runs, and where the two tables on runs and the advice on the roof height come in the report.
 - That the JSON's names, defaults and ranges are the ones given here and in NOTES.md, and which railing names are allowed. Ranges and names are checked at run time, as each value is read.

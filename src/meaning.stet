@@ -67,13 +67,18 @@ pub spec fn names_blocking_railings(stand: Stand, row: Int, text: Str) -> Bool {
 }
 
 pub spec fn names_railings_on(line: Line, subject: Str, text: Str) -> Bool {
-  every at, railing in line.site.railings {
+  every at in 0..line.site.railings.size {
     if line.passes(:railing(at)) and line.spare(:railing(at)) < 0 {
-      text.contains(
-        "{subject} is {-line.spare(:railing(at))} mm below the top of the {railing.name}.\n"
-      )
+      names_railing(line, subject, at, text)
     }
   }
+}
+
+pub spec fn names_railing(line: Line, subject: Str, at: Size, text: Str) -> Bool {
+  require line.passes(:railing(at))
+
+  (short, name) = (-line.spare(:railing(at)), line.site.railings[at].name)
+  text.contains("{subject} is {short} mm below the top of the {name}.\n")
 }
 
 pub spec fn is_true_limit_table(site: Site, max_runs: RunLimit, lines: [List<Text>]) -> Bool {

@@ -1,9 +1,10 @@
 // Puts a stand into words: a table of its rows, what blocks any of them, and a summary.
 import unicode
-import ./geometry { Length }
+import ./geometry { Length, Point, touchline }
 import ./lowest { no_choice_does_better }
 import ./meaning {
   is_true_roof_advice, is_true_row, is_true_summary, is_true_table, names_blocking_railings,
+  names_railing, names_railings_on,
 }
 import ./roof { lowest_clear_roof, lowest_roof }
 import ./run_tables { limit_table, run_table }
@@ -108,10 +109,18 @@ fn obstacle_name(stand: Stand, obstacle: Obstacle) -> Text {
 }
 
 fn blockages(stand: Stand) -> Text {
+  claim every row in 0..stand.floors.size { names_blocking_railings(stand, row, result) }
+
+  ball = stand.site.high_ball
   var text = ""
   for row, seen in stand.views {
-    text += blockages_of(stand, seen.touchline, "Row {row + 1}'s line to the touchline")
-    text += blockages_of(stand, seen.high_ball, "Row {row + 1}'s line to the high ball")
+    invariant every done in 0..row { names_blocking_railings(stand, done, text) }
+
+    line = "Row {row + 1}'s line"
+    text += blockages_of(stand, row, touchline, seen.touchline, "{line} to the touchline")
+    text += blockages_of(stand, row, ball, seen.high_ball, "{line} to the high ball")
+
+    // Both lines share this limit, so the row gets one sentence.
     if seen.touchline.roof_at_eyes is some(limit) and view.blocks(limit) {
       text += "Row {row + 1}'s eyes are {-limit.spare} mm above the roof.\n"
     }
@@ -120,22 +129,50 @@ fn blockages(stand: Stand) -> Text {
   text
 }
 
-fn blockages_of(stand: Stand, sight: Sight, subject: Str) -> Text {
+// Every railing that blocks the line is named, but only the worst of the heads and of the floors.
+fn blockages_of(stand: Stand, row: Int, target: Point, sight: Sight, subject: Str) -> Text {
+  proved require 0 <= row < stand.floors.size and target.distance <= 0
+  proved require stand.line(row, target).is_described_by(sight)
+  claim names_railings_on(stand.line(row, target), subject, result)
+
+  railings = if view.blocks(sight.railing) {
+    railing_blockages(stand, row, target, subject)
+  } else {
+    ""
+  }
+
+  blockage(stand, subject, "short of the clearance over", sight.heads)
+    + railings
+    + blockage(stand, subject, "below", sight.floor_edge)
+    + blockage(stand, subject, "above", sight.roof_edge)
+}
+
+fn railing_blockages(stand: Stand, row: Int, target: Point, subject: Str) -> Text {
+  proved require 0 <= row < stand.floors.size and target.distance <= 0
+
+  spec line = stand.line(row, target)
+  claim names_railings_on(line, subject, result)
+
   var text = ""
-  for limit in sight.limits() {
-    if not view.blocks(limit) { continue }
-    fault = match limit.obstacle {
-      :heads(_) => "short of the clearance over"
-      :railing(_) => "below the top of"
-      :floor_edge(_) => "below"
-      :roof_edge => "above"
-      :roof_at_eyes => continue  // Both lines share this limit, so the row gets one sentence.
+  limits = view.blocking_railings(stand.site, stand.floors, row, target)
+  for at, limit in limits {
+    invariant every done in 0..at {
+      if limits[done].obstacle is :railing(named) { names_railing(line, subject, named, text) }
     }
 
-    text += "{subject} is {-limit.spare} mm {fault} the {obstacle_name(stand, limit.obstacle)}.\n"
+    text += blockage(stand, subject, "below the top of", limit)
   }
 
   text
+}
+
+// It's empty unless the limit blocks the line.
+fn blockage(stand: Stand, subject: Str, fault: Str, limit: Limit?) -> Text {
+  if limit is some(found) and view.blocks(found) {
+    "{subject} is {-found.spare} mm {fault} the {obstacle_name(stand, found.obstacle)}.\n"
+  } else {
+    ""
+  }
 }
 
 fn roof_advice(stand: Stand) -> Text {

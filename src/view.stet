@@ -217,6 +217,33 @@ fn tightest_railing(site: Site, floors: [Length], line: SightLine) -> Limit? {
   tightest
 }
 
+// Each railing that blocks this row's line to `target`, in the profile's order.
+pub fn blocking_railings(site: Site, floors: [Length], row: Int, target: Point) -> List<Limit> {
+  require 0 <= row < floors.size, floors.size == site.rows.size, target.distance <= 0
+
+  spec real = Line { site, floors, row, target }
+  claim every limit in result {
+    limit.obstacle is :railing(_) and real.measures(limit) and limit.spare < 0
+  }
+
+  claim every at in 0..site.railings.size {
+    if real.passes(:railing(at)) and real.spare(:railing(at)) < 0 {
+      any limit in result { limit.obstacle == :railing(at) }
+    }
+  }
+
+  line = SightLine { eye: site.eye(floors, row), target }
+  proof measures_real_gaps(real, line)
+  var blocking = List<Limit>()
+  for at, railing in site.railings {
+    if railing.distance >= line.eye.distance { continue }
+    spare = line.room_over(railing.top(floors))
+    if spare < 0 { blocking.push(Limit { obstacle: :railing(at), spare }) }
+  }
+
+  blocking
+}
+
 // A row has to see over its own floor too. One that's level with the pitch has no edge.
 fn tightest_floor_edge(site: Site, floors: [Length], row: Int, line: SightLine) -> Limit? {
   require 0 <= row < floors.size, floors.size == site.rows.size

@@ -62,6 +62,12 @@ expect_text out "That leaves only 1200 mm above the back row's floor."
 expect_text out "No roof height clears every row, so don't build to this one."
 awk '/^For this stand/ { getline; getline; getline; next } { print }' out | cmp - plain
 
+# Each of 20 tall fences blocks both lines of every row, and is named each time.
+fences=$(seq -f '{"name": "fence %g", "distance": 5000, "height": 99000000}' -s , 20)
+sed "s/\"roof\"/\"railings\": [$fences], &/" huge.json > fenced.json
+expect_exit 1 "$PROGRAM" fenced.json
+test "$(grep -c 'below the top of the fence [0-9]*\.$' out)" = 400000
+
 # Prints a profile with this many rows, a gangway, 100 step heights and a limit of 20 runs.
 limited_profile() {
   depths=$(awk -v rows="$1" 'BEGIN { while (--rows) printf "800, "; print 800 }')
