@@ -258,6 +258,14 @@ test "a profile that can't be used exits with 2, and says why" with scenarios {
   })
 }
 
+test "an invisible name is refused as a blank one is" with scenarios {
+  name = each(" ", `\u00ad`)
+  with_tool(() => {
+    expect run_command("-", input: club.replace("hoarding", name))
+      == refusal(`"railings[0].name": must be one line of printable text`)
+  })
+}
+
 table Mistake | before: Str | after: Str    | message: Str {
   deep        | ": 5000"    | ": 999999999" | "the rows end more than 1,000,000,000 mm from the touchline"
   tall        | "550"       | "999999999"   | "the tallest step times the number of rows is more than 1,000,000,000 mm"

@@ -42,6 +42,43 @@ test "a railing's name can't disturb the report" {
   expect club_with("hoarding", name) fails json.Error { path: "railings[0].name", .. }
 }
 
+// The first and last of each range of Default_Ignorable_Code_Point in the Unicode standard.
+const ignorable_ranges: List<(u32, u32)> = [
+  (0xad, 0xad),
+  (0x34f, 0x34f),
+  (0x61c, 0x61c),
+  (0x115f, 0x1160),
+  (0x17b4, 0x17b5),
+  (0x180b, 0x180f),
+  (0x200b, 0x200f),
+  (0x202a, 0x202e),
+  (0x2060, 0x206f),
+  (0x3164, 0x3164),
+  (0xfe00, 0xfe0f),
+  (0xfeff, 0xfeff),
+  (0xffa0, 0xffa0),
+  (0xfff0, 0xfff8),
+  (0x1bca0, 0x1bca3),
+  (0x1d173, 0x1d17a),
+  (0xe0000, 0xe0fff),
+]
+
+test "a name with only spaces and default ignorable characters is blank" {
+  for (first, last) in ignorable_ranges {
+    for code in first..=last {
+      c = Char.of(code) else panic("it's a character")
+      for name in ["{c}", " {c}\u{a0}\u{200b}{c}\u{3000}"] {
+        expect club_with("hoarding", name) fails json.Error { path: "railings[0].name", .. }
+      }
+    }
+  }
+}
+
+test "a name that can be seen may have such characters too" {
+  name = each("hand\u{ad}rail", "\u{ad} x", "\u{2764}\u{fe0f}")
+  expect club_with("hoarding", name).railings[0].name == name
+}
+
 test "a name may have spaces, punctuation and any alphabet" {
   name = each("x", "rail no. 2 (east)", "Geländer", "围栏")
   expect club_with("hoarding", name).railings[0].name == name
