@@ -34,7 +34,7 @@
 - The sentences on a blocked line come in the order heads, railings, floor edge, roof edge.
 - A row whose eyes are above the roof gets one sentence on that, after any others that it has, including those on the roof edge.
 - A railing on the ground has to be behind the touchline, and no further back than the stand's front.
-- A railing has either a `distance` or a `row` that the stand has, and never both. Its name is one line of printable text that isn't blank.
+- A railing has either a `distance` or a `row` that the stand has, and never both. Its name is one line of printable text that isn't blank. A name with nothing but spaces and Unicode's default ignorable characters is blank.
 - There has to be a row, and a height in each of `steps` and `front_steps`, and in each list of `own_steps`. That goes for `steps` even if no row uses it.
 - Own steps can't be for row 1, for a row that the stand doesn't have, or twice for one row. They may be listed in any order.
 - Each row has to be deeper than `eye_from_back`, and `front` and `eye_height` can't be 0.

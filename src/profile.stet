@@ -1,6 +1,7 @@
 // The side profile as the club writes it, in JSON. Each value's range is checked here, and
 // site.stet checks that they fit together.
 import json { Json }
+import unicode
 import ./geometry { Length, PositiveLength }
 
 pub type Depths = List<PositiveLength> where it.size > 0, "needs at least one row"
@@ -10,7 +11,8 @@ pub type RunLimit = Int where 1 <= it <= 20
 pub type Name = Text where is_name(it), "must be one line of printable text"
 
 fn is_name(text: Str) -> Bool {
-  not text.is_blank() and not text.chars.any(c => c.is_unsafe_to_print())
+  is_blank = text.chars.all(c => c.is_space() or unicode.is_default_ignorable(c))
+  not is_blank and not text.chars.any(c => c.is_unsafe_to_print())
 }
 
 pub data Profile {
