@@ -5,7 +5,6 @@ import ./meaning {
   differs_only_in_roof_height, fits_under, has_row_under_roof, is_all_clear, is_choice,
   is_lowest_clear_roof, is_lowest_roof, is_rerun, no_roof_height_clears,
 }
-import ./runs { run_steps }
 import ./site { Site }
 import ./stand { Stand }
 import ./visibility { above, has_clear_view, sees, stays_under_roof, top_of }
@@ -93,7 +92,6 @@ pub fn lowest_clear_roof(stand: Stand) -> ClearRoof? {
     highest_roof_decides(best, lowest, other)
   }
 
-  proof highest_roof_decides(best, lowest, stand)
   if best.is_clear() { ClearRoof { height: lowest, back_floor } } else { none }
 }
 
@@ -141,9 +139,9 @@ proof fn stays_clear_if_it_fits(stand: Stand, other: Stand) {
   spec back = stand.floors.size - 1
   claim is_all_clear(other) and other.floors[back] <= stand.floors[back]
 
-  roof_changes_no_run(stand.site, other.site, stand.floors)
   prove is_choice(other.site, other.max_runs, stand.floors)
   prove every row in 0..stand.floors.size { has_clear_view(other.site, stand.floors, row) } by {
+    // Each of the row's two lines passes all that it did, and is under the other roof.
     line_stays_clear(stand.site, other.site, stand.floors, row, touchline)
     line_stays_clear(stand.site, other.site, stand.floors, row, stand.site.high_ball)
   }
@@ -163,14 +161,6 @@ proof fn line_stays_clear(site: Site, other: Site, floors: [Length], row: Int, t
     prove above(site, floors, row, target, moved.distance, moved.height) <= 0
     prove above(site, floors, row, target, site.rows[row].eye, moved.height) <= 0
   }
-}
-
-proof fn roof_changes_no_run(site: Site, other: Site, floors: [Length]) {
-  require differs_only_in_roof_height(site, other), floors.size <= site.rows.size
-  claim run_steps(other, floors) == run_steps(site, floors)
-  decreases floors.size
-
-  if floors.size > 0 { roof_changes_no_run(site, other, floors[..floors.size - 1]) }
 }
 
 // A roof is high enough for everyone exactly when it's over both the back row's eyes and the point
