@@ -42,5 +42,5 @@
 - No length is negative, so a sunken front row is refused, and so is a roof that reaches past the touchline.
 - To keep the arithmetic exact, no length may pass 1,000 km. Nor may the stand's back edge, or the tallest step in any list times the number of rows.
 - A profile with an unknown or repeated name is refused. So is a number with a point or an exponent, even `90.0`.
-- If two limits have the same whole millimetres to spare, they're named in the order heads, railing, floor edge, roof edge, roof at the eyes. Of two rows it's the nearer, and of two railings the one that's listed later.
+- If two limits have the same whole millimetres to spare, the table names the first in the order heads, railing, floor edge, roof edge, roof at the eyes. Of two rows it's the nearer, and of two railings the one that's listed later.
 - Where several rows share a character in the drawing, it shows as blocked if any of them is.

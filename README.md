@@ -170,7 +170,7 @@ These rules are about each row's two sight lines, to the touchline and to the hi
 - The two closing lines are true. If they say that no choice of steps clears rows 1 to 5, then none does, within `max_runs` if it's given, and this stand clears rows 1 to 4.
 - A roof height "for this stand" is the lowest, in whole millimetres, that blocks no line of the printed stand.
 - That height is where the back row's line to the high ball passes the edge, rounded up, or that row's eyes if the ball is lower than they are.
-- Its sentence says "can be as low as" exactly when the profile's roof is at least that high. "No row is under a roof" is said exactly when none is.
+- It comes with "can be as low as" exactly when the profile's roof is at least that high. "No row is under a roof" is said exactly when none is.
 - A blocked stand with a row under the roof gets either a height "for a clear stand" or the warning that no roof height clears every row. A clear stand gets neither.
 - A height "for a clear stand" is above the profile's, and is one that a profile may have. With only the roof's height changed, every row is clear at that height or any higher, and some row is blocked at any lower.
 - If you're told that no roof height clears every row, none that a profile may have does.
@@ -189,10 +189,10 @@ To see exactly what these rules mean, read the definitions that the claims use: 
 ## What's only tested
 
 - The drawing, including that it doesn't panic. The tests read it back by its key, on random profiles with no own steps or limit on runs. They check each eye's place and verdict, that both dotted lines are the named row's, and that floors, railings and the roof are drawn just where they'll be built.
-- The other sentences that say why a row is blocked, the order of them all, that there are none to spare, and which limit is named in a tie.
+- The other sentences that say why a row is blocked, the order of them all, that nothing else gets a sentence, and which limit is named in a tie.
 - With `max_runs`, which stand is taken in a tie, which way of clearing the most rows is taken if none clears them all, and which steps the rows behind those get.
 - The table of runs, and where the two tables on runs and the advice on the roof height come in the report.
 - That the JSON's names, defaults and ranges are the ones given here and in NOTES.md, and which railing names are allowed. Ranges and names are checked at run time, as each value is read.
 - The command line, that the profile comes from the file that it names, the wording of each refusal, and that a write which really fails is noticed.
 
-The tests also run the command on random profiles, and compare its whole report and exit code with a plain model and a search through every possible stand, with `--roof-height` and without. Those profiles have one to six rows, up to four railings, a roof or none, and lengths from a few millimetres to nearly 1,000 km. Some have deep rows close to the touchline, whose own floors get in the way, and some have a roof at about the height of the eyes. Some have rows with their own steps or a limit on runs, and for that limit there are also profiles of up to seven rows whose stands often tie. Another test runs the command again with the roof height that it gave, and with a millimetre less. A script runs the built tool on 10,000 rows, with a limit and without, and checks that 300 rows, 100 step heights and 20 runs take two seconds at most.
+The tests also run the command on random profiles, and compare its whole report and exit code with a plain model and a search through every possible stand, with `--roof-height` and without. Those profiles have one to six rows, up to four railings, a roof or none, and lengths from a few millimetres to nearly 1,000 km. Some have deep rows close to the touchline, whose own floors get in the way, and some have a roof at about the height of the eyes. Some have rows with their own steps or a limit on runs, and for that limit there are also profiles of up to seven rows whose stands often tie. Another test edits the profile to the roof height that it was given, and to a millimetre less, and runs the command again. A script runs the built tool on 10,000 rows, with a limit and without, and checks that 300 rows, 100 step heights and 20 runs take two seconds at most.

@@ -1,5 +1,7 @@
 # Reviews
 
+The owner has since settled questions 1 to 6 below. README.md and NOTES.md say what holds now.
+
 ## 2027-01-09, at 1ccef03
 
 **No bug was found in the program.** One piece of advice in README.md was wrong (question 1).
