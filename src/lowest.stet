@@ -166,7 +166,15 @@ proof fn lower_row_is_clear(site: Site, floors: [Length], other: [Length], row: 
 
   // This row's floor and railings sink with it, and faster than the line above them does.
   prove clears_floor_edges(site, floors, row, touchline)
-  prove clears_railings(site, floors, row, touchline)
+  prove clears_railings(site, floors, row, touchline) by {
+    prove every railing in site.railings {
+      if railing.row == row {
+        above(site, other, row, touchline, railing.distance, other[row] + railing.height) >= 0
+          and above(site, floors, row, touchline, railing.distance, floors[row] + railing.height)
+            >= 0
+      }
+    }
+  }
 
   // This is why the steps can be chosen for the touchline alone.
   high_ball_clears_too(site, floors, row)
