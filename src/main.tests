@@ -11,8 +11,6 @@ import ./samples {
 
 const club: Str = embed "../examples/club.json"
 const club_report: Str = embed "../examples/club.txt"
-const low_roof_report: Str = embed "../test/club_with_low_roof.txt"
-
 const cases = embed "../test/cases/"
 
 fn with_tool(scene: fn()) {
@@ -34,34 +32,6 @@ test "a blocked stand is still printed, and exits with 1" with scenarios {
   with_tool(() => {
     result = run_command("-", input: club.replace("6500", "5500"))
     expect result.exit_code == 1 and result.stdout.contains("above the roof edge")
-  })
-}
-
-// The front row is a deep platform, 1,500 mm up. Its line to the touchline is only 1,358 mm up at
-// the platform's front edge, and row 2's is 1,466 mm up even on the tallest step.
-const platform = `{"front": 3000, "row_depths": [3000, 800, 800], "eye_height": 1150,`
-  + `"eye_from_back": 150, "clearance": 90, "front_steps": [1500], "steps": [400, 500, 600],`
-  + `"high_ball": {"into_pitch": 34000, "height": 15000}}`
-
-test "rows that would have to look through the stand itself are blocked" with scenarios {
-  with_tool(() => {
-    result = run_command("-", input: platform)
-    expect result.exit_code == 1
-    expect result.stdout.contains(
-      "Row 1's line to the touchline is 142 mm below the floor edge of row 1.\n"
-        + "Row 2's line to the touchline is 34 mm below the floor edge of row 1.\n"
-    )
-
-    expect result.stdout.ends_with("Blocked rows: 2 of 3. No choice of these steps clears row 1.\n")
-  })
-}
-
-// Row 8's lines both slope down from its eyes, and are under the roof by the time they reach its
-// edge. But its eyes are 4,300 mm up, and the roof is at 3,900 mm.
-test "a row whose eyes are above the roof is blocked" with scenarios {
-  with_tool(() => {
-    input = club.replace("6500", "3900").replace("34000", "10000").replace("15000", "3000")
-    expect run_command("-", input: input) == CommandResult { exit_code: 1, stdout: low_roof_report }
   })
 }
 
@@ -94,16 +64,44 @@ test "--roof-height is in the help, takes no value, and may follow the profile" 
   })
 }
 
-// Each has a profile and its whole output in test/cases/.
-table Case                | exit_code: u8 {
-  gangway                 | 0
-  three_runs              | 0
-  gangway_in_one_run      | 0
-  blocked_by_roof         | 1
-  blocked_at_front        | 1
-  blocked_by_two_railings | 1
-  tie_on_floors           | 0
-  tie_on_runs             | 0
+// Each has its profile and its whole output in test/cases/.
+table Case                       | with_roof_height: Bool | exit_code: u8 {
+  gangway                        | false                  | 0
+  three_runs                     | false                  | 0
+  gangway_in_one_run             | false                  | 0
+  no_rows_in_a_run               | false                  | 0
+  tie_on_floors                  | false                  | 0
+  tie_on_runs                    | false                  | 0
+  gangway_too_low                | false                  | 1
+  blocked_by_roof                | false                  | 1
+  blocked_at_front               | false                  | 1
+  blocked_by_two_railings        | false                  | 1
+
+  // The front row is a deep platform, 1,500 mm up. Its line to the touchline is only 1,358 mm up at
+  // the platform's front edge, and row 2's is 1,466 mm up even on the tallest step.
+  blocked_by_own_floor           | false                  | 1
+
+  // Row 8's lines both slope down from its eyes, and are under the roof by the time they reach its
+  // edge. But its eyes are 4,300 mm up, and the roof is at 3,900 mm.
+  eyes_above_roof                | false                  | 1
+
+  no_roof                        | true                   | 0
+  roof_behind_eyes               | true                   | 0
+  roof_at_back_edge              | true                   | 0
+  roof_to_spare                  | true                   | 0
+  roof_just_right                | true                   | 0
+  roof_at_whole_mm               | true                   | 0
+  roof_with_runs                 | true                   | 0
+  roof_with_low_headroom         | true                   | 0
+  roof_with_just_enough_headroom | true                   | 0
+  roof_too_low                   | true                   | 1
+  roof_below_two_rows_eyes       | true                   | 1
+  roof_over_blocked_row          | true                   | 1
+  roof_for_taller_steps          | true                   | 1
+  roof_for_lower_steps           | true                   | 1
+  roof_cannot_help               | true                   | 1
+  roof_beyond_1000_km            | true                   | 1
+  blocked_by_everything          | true                   | 1
 }
 
 fn case_file(name: Str) -> Text {
@@ -113,33 +111,9 @@ fn case_file(name: Str) -> Text {
 
 test "the worked cases give their exact output" with scenarios {
   worked = each(Case.all)
+  arguments = if worked.with_roof_height { "--roof-height -" } else { "-" }
   with_tool(() => {
-    expect run_command("-", input: case_file("{worked.name}.json"))
-      == CommandResult { exit_code: worked.exit_code, stdout: case_file("{worked.name}.txt") }
-  })
-}
-
-// These are in test/cases/ too, with their output for --roof-height.
-table RoofCase           | exit_code: u8 {
-  roof_to_spare          | 0
-  roof_too_low           | 1
-  roof_just_right        | 0
-  roof_at_whole_mm       | 0
-  roof_with_runs         | 0
-  roof_over_blocked_row  | 1
-  roof_for_taller_steps  | 1
-  roof_for_lower_steps   | 1
-  roof_cannot_help       | 1
-  roof_with_low_headroom | 0
-  roof_at_back_edge      | 0
-  no_roof                | 0
-  roof_behind_eyes       | 0
-}
-
-test "the worked cases on the roof height give their exact output" with scenarios {
-  worked = each(RoofCase.all)
-  with_tool(() => {
-    expect run_command("--roof-height -", input: case_file("{worked.name}.json"))
+    expect run_command(arguments, input: case_file("{worked.name}.json"))
       == CommandResult { exit_code: worked.exit_code, stdout: case_file("{worked.name}.txt") }
   })
 }
@@ -255,6 +229,13 @@ test "a profile that can't be used exits with 2, and says why" with scenarios {
       == refusal(`"roof.height": must be 0 to 1000000000`)
     expect run_command("-", input: club.replace(`"row": 5`, `"row": 9`))
       == refusal(`railing "gangway rail" is on a row that the stand doesn't have`)
+  })
+}
+
+test "a misspelled name is refused, and the right one is suggested" with scenarios {
+  with_tool(() => {
+    expect run_command("-", input: club.replace(`"roof"`, `"rooof"`))
+      == refusal(`line 13: rooof isn't allowed here. Did you mean roof?`)
   })
 }
 
