@@ -1,24 +1,22 @@
 import random
 import ./model_report { model_floors_within }
 import ./profile { OwnSteps, Profile, RoofEdge }
-import ./samples { Scale, any_profile, close_steps_profile, fence, terrace }
+import ./samples { Scale, any_profile, close_steps_profile, fence, terrace, terrace_with_roof }
 
 fn floors_for(given: Profile, max_runs: RunLimit) -> List<Length> {
   floors_within(Site(given), max_runs)
 }
 
 // The roof's edge is over row 3, and lower than its eyes.
-fn roofed() -> Profile {
-  Profile { ..terrace(), roof: RoofEdge { distance: 7000, height: 1000 } }
-}
+fn back_row_blocked() -> Profile { terrace_with_roof(distance: 7000, height: 1000) }
 
 test "with no run left, the rows behind the clear ones keep the last run's step" {
-  expect floors_for(roofed(), 1) == [0, 360, 720]
+  expect floors_for(back_row_blocked(), 1) == [0, 360, 720]
 }
 
 test "with a run left, they take the lowest step that's enough, or else the tallest" {
-  expect floors_for(roofed(), 2) == [0, 360, 737]
-  expect floors_for(Profile { ..roofed(), steps: [370, 360] }, 2) == [0, 360, 730]
+  expect floors_for(back_row_blocked(), 2) == [0, 360, 737]
+  expect floors_for(Profile { ..back_row_blocked(), steps: [370, 360] }, 2) == [0, 360, 730]
 }
 
 test "one step has to be enough for all of them" {

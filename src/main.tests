@@ -3,18 +3,29 @@ import random
 import server/scenarios { CommandResult, run_command, start_command }
 import ./model_report { model_report, most_clear_rows }
 import ./geometry { Length, max_length }
-import ./profile { Profile, RoofEdge }
+import ./profile { HighBall, Profile, RoofEdge }
 import ./samples {
-  Scale, any_profile, close_steps_profile, low_roof_profile, steep_profile, varied_profile,
-  with_gangways,
+  Scale, any_profile, close_steps_profile, club, club_json, club_json_with, low_roof_profile,
+  steep_profile, varied_profile, with_gangways,
 }
 
-const club: Str = embed "../examples/club.json"
 const club_report: Str = embed "../examples/club.txt"
 const cases = embed "../test/cases/"
 
 fn with_tool(scene: fn()) {
-  scenarios.run(main, autostart: false, files: [("club.json", club)], scene)
+  scenarios.run(main, autostart: false, files: [("club.json", club_json)], scene)
+}
+
+fn run_on(given: Profile, with_roof_height: Bool = false) -> CommandResult {
+  run_on_json(json.encode(given), with_roof_height)
+}
+
+fn run_on_json(input: Str, with_roof_height: Bool = false) -> CommandResult {
+  run_command(if with_roof_height { "--roof-height -" } else { "-" }, input: input)
+}
+
+fn with_roof_at(given: Profile, height: Length) -> Profile {
+  Profile { ..given, roof: given.roof.map(edge => RoofEdge { ..edge, height }) }
 }
 
 fn refusal(message: Str) -> CommandResult {
@@ -24,31 +35,32 @@ fn refusal(message: Str) -> CommandResult {
 test "a clear stand exits with 0, from a file or from standard input" with scenarios {
   with_tool(() => {
     expect run_command("club.json") == CommandResult { stdout: club_report }
-    expect run_command("-", input: club) == CommandResult { stdout: club_report }
+    expect run_command("-", input: club_json) == CommandResult { stdout: club_report }
   })
 }
 
 test "a blocked stand is still printed, and exits with 1" with scenarios {
   with_tool(() => {
-    result = run_command("-", input: club.replace("6500", "5500"))
+    result = run_on(with_roof_at(club(), height: 5500))
     expect result.exit_code == 1 and result.stdout.contains("above the roof edge")
   })
 }
 
-// Row 8's line to this ball passes the edge at 3,871 mm, but its eyes are 4,300 mm up.
-table LowBall    | roof: Int | advice: Str                                       | exit_code: u8 {
-  below_the_line | 3870      | "For a clear stand, the roof has to be raised to" | 1
-  at_the_line    | 3871      | "For a clear stand, the roof has to be raised to" | 1
-  below_the_eyes | 4299      | "For a clear stand, the roof has to be raised to" | 1
-  at_the_eyes    | 4300      | "For this stand, the roof can be as low as"       | 0
-  above_the_eyes | 6500      | "For this stand, the roof can be as low as"       | 0
+// The club's row 8 has a line to this test's ball that passes the roof's edge at 3,871 mm, but its
+// eyes are 4,300 mm up.
+table LowBall    | roof: Length | advice: Str                                       | exit_code: u8 {
+  below_the_line | 3870         | "For a clear stand, the roof has to be raised to" | 1
+  at_the_line    | 3871         | "For a clear stand, the roof has to be raised to" | 1
+  below_the_eyes | 4299         | "For a clear stand, the roof has to be raised to" | 1
+  at_the_eyes    | 4300         | "For this stand, the roof can be as low as"       | 0
+  above_the_eyes | 6500         | "For this stand, the roof can be as low as"       | 0
 }
 
 test "with a ball below the back row's eyes, the roof height is the eyes'" with scenarios {
   low = each(LowBall.all)
   with_tool(() => {
-    input = club.replace("6500", "{low.roof}").replace("34000", "10000").replace("15000", "3000")
-    result = run_command("--roof-height -", input: input)
+    given = Profile { ..club(), high_ball: HighBall { into_pitch: 10_000, height: 3000 } }
+    result = run_on(with_roof_at(given, low.roof), with_roof_height: true)
     expect result.stdout.contains(
       "\n\n{low.advice} 4300 mm.\nThat leaves only 1200 mm above the back row's floor.\n\n"
     )
@@ -111,9 +123,8 @@ fn case_file(name: Str) -> Text {
 
 test "the worked cases give their exact output" with scenarios {
   worked = each(Case.all)
-  arguments = if worked.with_roof_height { "--roof-height -" } else { "-" }
   with_tool(() => {
-    expect run_command(arguments, input: case_file("{worked.name}.json"))
+    expect run_on_json(case_file("{worked.name}.json"), worked.with_roof_height)
       == CommandResult { exit_code: worked.exit_code, stdout: case_file("{worked.name}.txt") }
   })
 }
@@ -138,11 +149,11 @@ fn without_roof_advice(output: Str) -> Text {
 }
 
 fn expect_model_output(given: Profile) {
-  result = run_command("-", input: json.encode(given))
+  result = run_on(given)
   (picture, _) = result.stdout.cut('^')
   expect report_in(result.stdout) == model_report(given)
 
-  asked = run_command("--roof-height -", input: json.encode(given))
+  asked = run_on(given, with_roof_height: true)
   expect report_in(asked.stdout) == model_report(given, with_roof_height: true)
   expect CommandResult { ..asked, stdout: without_roof_advice(asked.stdout) } == result
 
@@ -187,23 +198,18 @@ test "they also agree with a limit on runs" (seed: u64) with scenarios {
   })
 }
 
-fn exit_code_with_roof_at(given: Profile, height: Length) -> Int {
-  roof = given.roof.map(edge => RoofEdge { ..edge, height })
-  Int(run_command("-", input: json.encode(Profile { ..given, roof })).exit_code)
-}
-
 // Does as a club would, and runs again with the height that it's told to build to.
 fn follow_roof_advice(given: Profile) {
-  output = run_command("--roof-height -", input: json.encode(given)).stdout
+  output = run_on(given, with_roof_height: true).stdout
   (_, some(advice)) = output.cut_text(" stand, the roof ") else return
   if advice.contains("No roof height clears every row") {
-    expect exit_code_with_roof_at(given, max_length) == 1
+    expect run_on(with_roof_at(given, max_length)).exit_code == 1
     return
   }
 
   height = advice.words().filter_map(word => word.to_int())[0]
-  expect exit_code_with_roof_at(given, height) == 0
-  expect exit_code_with_roof_at(given, height - 1) == 1
+  expect run_on(with_roof_at(given, height)).exit_code == 0
+  expect run_on(with_roof_at(given, height - 1)).exit_code == 1
 }
 
 test "a roof height that comes with no warning is the lowest that clears every row" (seed: u64)
@@ -225,16 +231,15 @@ test "a profile that can't be used exits with 2, and says why" with scenarios {
   with_tool(() => {
     expect run_command("x") == refusal(`"x": no such file or folder`)
     expect run_command("--roof-height x") == run_command("x")
-    expect run_command("-", input: club.replace("6500", "-1"))
-      == refusal(`"roof.height": must be 0 to 1000000000`)
-    expect run_command("-", input: club.replace(`"row": 5`, `"row": 9`))
-      == refusal(`railing "gangway rail" is on a row that the stand doesn't have`)
+    expect run_on_json(
+      club_json_with(`"distance": 4500, "height": 6500`, `"distance": 4500, "height": -1`)
+    ) == refusal(`"roof.height": must be 0 to 1000000000`)
   })
 }
 
 test "a misspelled name is refused, and the right one is suggested" with scenarios {
   with_tool(() => {
-    expect run_command("-", input: club.replace(`"roof"`, `"rooof"`))
+    expect run_on_json(club_json_with(`"roof"`, `"rooof"`))
       == refusal(`line 13: rooof isn't allowed here. Did you mean roof?`)
   })
 }
@@ -242,49 +247,58 @@ test "a misspelled name is refused, and the right one is suggested" with scenari
 test "an invisible name is refused as a blank one is" with scenarios {
   name = each(" ", `\u00ad`)
   with_tool(() => {
-    expect run_command("-", input: club.replace("hoarding", name))
+    expect run_on_json(club_json_with("hoarding", name))
       == refusal(`"railings[0].name": must be one line of printable text`)
   })
 }
 
-table Mistake | before: Str | after: Str    | message: Str {
-  deep        | ": 5000"    | ": 999999999" | "the rows end more than 1,000,000,000 mm from the touchline"
-  tall        | "550"       | "999999999"   | "the tallest step times the number of rows is more than 1,000,000,000 mm"
-  shallow     | "1200, 800" | "150, 800"    | "row 5 has to be deeper than eye_from_back"
-  unplaced    | `"row": 5,` | ""            | `railing "gangway rail" needs a distance or a row, but not both`
-  buried      | "3500"      | "5001"        | `railing "hoarding" is behind the stand's front, so give its row`
+test "a stand that's too large, or has a row that's too shallow, is explained" with scenarios {
+  with_tool(() => {
+    expect run_on(Profile { ..club(), front: 999_999_999 })
+      == refusal("the rows end more than 1,000,000,000 mm from the touchline")
+    expect run_on(Profile { ..club(), steps: [250, 300, 350, 400, 450, 999_999_999] })
+      == refusal("the tallest step times the number of rows is more than 1,000,000,000 mm")
+    expect run_on(Profile { ..club(), row_depths: [800, 800, 800, 800, 150, 800, 800, 800] })
+      == refusal("row 5 has to be deeper than eye_from_back")
+  })
 }
 
-test "measurements that don't fit together are explained" with scenarios {
-  mistake = each(Mistake.all)
+// The club's stand has eight rows, and its front is 5,000 mm from the touchline.
+table MisplacedRailing | before: Str                    | after: Str                     | message: Str {
+  beyond               | `"gangway rail", "row": 5`     | `"gangway rail", "row": 9`     | `railing "gangway rail" is on a row that the stand doesn't have`
+  unplaced             | `"gangway rail", "row": 5`     | `"gangway rail"`               | `railing "gangway rail" needs a distance or a row, but not both`
+  buried               | `"hoarding", "distance": 3500` | `"hoarding", "distance": 5001` | `railing "hoarding" is behind the stand's front, so give its row`
+}
+
+test "a railing with no clear place is refused by name" with scenarios {
+  mistake = each(MisplacedRailing.all)
   with_tool(() => {
-    input = club.replace(mistake.before, mistake.after)
-    expect run_command("-", input: input) == refusal(mistake.message)
+    expect run_on_json(club_json_with(mistake.before, mistake.after)) == refusal(mistake.message)
   })
 }
 
 // The back row's eyes are 11,650 mm from the touchline, and its back edge is 11,800 mm.
-fn club_with_roof(distance: Int, height: Int) -> Text {
-  club.replace("4500", "{distance}").replace("6500", "{height}")
+fn club_with_roof(distance: Length, height: Length) -> Profile {
+  Profile { ..club(), roof: RoofEdge { distance, height } }
 }
 
 test "a roof that begins between the back row's eyes and the back edge is refused" with scenarios {
-  input = club_with_roof(each(11_651, 11_799), each(0, 3000, 20_000))
+  given = club_with_roof(distance: each(11_651, 11_799), height: each(0, 3000, 20_000))
   with_tool(() => {
-    expect run_command("-", input: input)
+    expect run_on(given)
       == refusal("the roof's edge can't be between the back row's eyes and the stand's back edge")
   })
 }
 
 test "a roof may begin at those eyes or at the back edge" with scenarios {
   with_tool(() => {
-    expect run_command("-", input: club_with_roof(11_650, 3000)).exit_code == 1
-    expect run_command("-", input: club_with_roof(11_650, 4300)).exit_code == 0
-    expect run_command("-", input: club_with_roof(11_800, 3000)).exit_code == 0
+    expect run_on(club_with_roof(distance: 11_650, height: 3000)).exit_code == 1
+    expect run_on(club_with_roof(distance: 11_650, height: 4300)).exit_code == 0
+    expect run_on(club_with_roof(distance: 11_800, height: 3000)).exit_code == 0
   })
 }
 
-fn club_with(entry: Str) -> Text { club.replace(`"roof"`, "{entry}, \"roof\"") }
+fn club_json_plus(entry: Str) -> Text { club_json_with(`"roof"`, "{entry}, \"roof\"") }
 
 table BadOwnSteps | entries: Str                                         | message: Str {
   front           | `{"row": 1, "steps": [300]}`                         | "own_steps can't be for row 1, which uses front_steps"
@@ -299,19 +313,19 @@ table BadOwnSteps | entries: Str                                         | messa
 test "own steps that break a rule are refused by name" with scenarios {
   bad = each(BadOwnSteps.all)
   with_tool(() => {
-    input = club_with("\"own_steps\": [{bad.entries}]")
-    expect run_command("-", input: input) == refusal(bad.message)
+    input = club_json_plus("\"own_steps\": [{bad.entries}]")
+    expect run_on_json(input) == refusal(bad.message)
   })
 }
 
 test "the limit on runs is from 1 to 20" with scenarios {
   with_tool(() => {
     for limit in [1, 20] {
-      expect run_command("-", input: club_with("\"max_runs\": {limit}")).stderr == ""
+      expect run_on_json(club_json_plus("\"max_runs\": {limit}")).stderr == ""
     }
 
     for limit in [-1, 0, 21] {
-      expect run_command("-", input: club_with("\"max_runs\": {limit}"))
+      expect run_on_json(club_json_plus("\"max_runs\": {limit}"))
         == refusal(`"max_runs": must be 1 to 20`)
     }
   })
@@ -319,8 +333,8 @@ test "the limit on runs is from 1 to 20" with scenarios {
 
 test "own steps for row 1 are refused with a limit on runs too" with scenarios {
   with_tool(() => {
-    input = club_with(`"own_steps": [{"row": 1, "steps": [300]}], "max_runs": 2`)
-    expect run_command("-", input: input) == refusal(BadOwnSteps.front.message)
+    input = club_json_plus(`"own_steps": [{"row": 1, "steps": [300]}], "max_runs": 2`)
+    expect run_on_json(input) == refusal(BadOwnSteps.front.message)
   })
 }
 

@@ -1,9 +1,9 @@
-const club: [u8] = embed "../examples/club.json"
+import ./samples { club, club_json_with }
 
-fn club_with(before: Str, after: Str) -> Profile { parse(club.replace(before, after)) }
+fn parse_club_with(before: Str, after: Str) -> Profile { parse(club_json_with(before, after)) }
 
 test "the example is read" {
-  profile = parse(club)
+  profile = club()
   expect profile.row_depths == [800, 800, 800, 800, 1200, 800, 800, 800]
   expect profile.railings[1]
     == Railing { name: "gangway rail", height: 800, distance: none, row: 5 }
@@ -20,18 +20,18 @@ test "by default the stand is open, and starts at pitch level" {
 }
 
 test "a misspelled or repeated roof isn't skipped" {
-  expect club_with(`"roof"`, `"rooof"`) fails json.Error { .. }
-  expect club_with(`"high_ball"`, `"roof": null, "high_ball"`) fails json.Error { .. }
+  expect parse_club_with(`"roof"`, `"rooof"`) fails json.Error { .. }
+  expect parse_club_with(`"high_ball"`, `"roof": null, "high_ball"`) fails json.Error { .. }
 }
 
 test "a length is a whole number in range, and is never rounded" {
   wrong = each("90.5", "90.0", "9e1", "-1", "1000000001", "99999999999999999999", `"90"`)
-  expect club_with(`: 90,`, ": {wrong},") fails json.Error { path: "clearance", .. }
+  expect parse_club_with(`: 90,`, ": {wrong},") fails json.Error { path: "clearance", .. }
 }
 
 test "there has to be a row and a step" {
-  expect club_with("250, 300, 350, 400, 450, 550", "") fails json.Error { path: "steps", .. }
-  expect club_with("800, 800, 800, 800, 1200, 800, 800, 800", "") fails json.Error {
+  expect parse_club_with("250, 300, 350, 400, 450, 550", "") fails json.Error { path: "steps", .. }
+  expect parse_club_with("800, 800, 800, 800, 1200, 800, 800, 800", "") fails json.Error {
     path: "row_depths",
     ..,
   }
@@ -39,7 +39,7 @@ test "there has to be a row and a step" {
 
 test "a railing's name can't disturb the report" {
   name = each("", " ", `a\nb`, `a\tb`, `\u001b[2J`)
-  expect club_with("hoarding", name) fails json.Error { path: "railings[0].name", .. }
+  expect parse_club_with("hoarding", name) fails json.Error { path: "railings[0].name", .. }
 }
 
 // The first and last of each range of Default_Ignorable_Code_Point in the Unicode standard.
@@ -68,7 +68,7 @@ test "a name with only spaces and default ignorable characters is blank" {
     for code in first..=last {
       c = Char.of(code) else panic("it's a character")
       for name in ["{c}", " {c}\u{a0}\u{200b}{c}\u{3000}"] {
-        expect club_with("hoarding", name) fails json.Error { path: "railings[0].name", .. }
+        expect parse_club_with("hoarding", name) fails json.Error { path: "railings[0].name", .. }
       }
     }
   }
@@ -76,12 +76,12 @@ test "a name with only spaces and default ignorable characters is blank" {
 
 test "a name that can be seen may have such characters too" {
   name = each("hand\u{ad}rail", "\u{ad} x", "\u{2764}\u{fe0f}")
-  expect club_with("hoarding", name).railings[0].name == name
+  expect parse_club_with("hoarding", name).railings[0].name == name
 }
 
 test "a name may have spaces, punctuation and any alphabet" {
   name = each("x", "rail no. 2 (east)", "Geländer", "围栏")
-  expect club_with("hoarding", name).railings[0].name == name
+  expect parse_club_with("hoarding", name).railings[0].name == name
 }
 
 // The claims take each range from Profile's own types, so they wouldn't notice one that's wrong.
@@ -102,14 +102,14 @@ table Field      | text: Str         | blank: Str       | least: Int {
   ball_height    | "15000"           | "N"              | 0
 }
 
-fn club_with_length(field: Field, length: Int) -> Profile {
-  club_with(field.text, field.blank.replace("N", "{length}"))
+fn parse_club_with_length(field: Field, length: Int) -> Profile {
+  parse_club_with(field.text, field.blank.replace("N", "{length}"))
 }
 
 test "each length is read from its least value up to 1,000 km, and no further" {
   field = each(Field.all)
-  expect club_with_length(field, field.least) succeeds
-  expect club_with_length(field, 1_000_000_000) succeeds
-  expect club_with_length(field, field.least - 1) fails json.Error { .. }
-  expect club_with_length(field, 1_000_000_001) fails json.Error { .. }
+  expect parse_club_with_length(field, field.least) succeeds
+  expect parse_club_with_length(field, 1_000_000_000) succeeds
+  expect parse_club_with_length(field, field.least - 1) fails json.Error { .. }
+  expect parse_club_with_length(field, 1_000_000_001) fails json.Error { .. }
 }

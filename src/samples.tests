@@ -3,6 +3,17 @@ import random
 import ./geometry { Length, PositiveLength }
 import ./profile { HighBall, OwnSteps, Profile, Railing, RoofEdge }
 
+pub const club_json: Str = embed "../examples/club.json"
+
+// The example in README.md: eight rows, a hoarding, a gangway rail on row 5, and a roof.
+pub fn club() -> Profile { profile.parse(club_json) }
+
+// The example's text with one part rewritten, for what a Profile can't hold.
+pub fn club_json_with(before: Str, after: Str) -> Text {
+  if club_json.count(before) != 1 { panic("the example has to have {before} just once") }
+  club_json.replace(before, after)
+}
+
 // Three open rows, with eyes 5, 6 and 7 m from the touchline, for sums that can be done by hand.
 pub fn terrace() -> Profile {
   Profile {
@@ -14,6 +25,10 @@ pub fn terrace() -> Profile {
     roof: none,
     high_ball: HighBall { into_pitch: 15_000, height: 11_200 },
   }
+}
+
+pub fn terrace_with_roof(distance: Length, height: Length) -> Profile {
+  Profile { ..terrace(), roof: RoofEdge { distance, height } }
 }
 
 pub fn fence(distance: PositiveLength, height: Length) -> Railing {

@@ -1,9 +1,5 @@
-import ./profile { Profile, RoofEdge }
-import ./samples { fence, rail, terrace }
-
-fn roofed(distance: Length, height: Length) -> Site {
-  Site(Profile { ..terrace(), roof: RoofEdge { distance, height } })
-}
+import ./profile { Profile }
+import ./samples { fence, rail, terrace, terrace_with_roof }
 
 test "nothing limits the front row of an open terrace" {
   open = Sight { heads: none, railing: none, floor_edge: none, roof_edge: none, roof_at_eyes: none }
@@ -48,15 +44,15 @@ test "a tall fence hides the high ball too" {
 }
 
 test "the roof blocks a line that's half a millimetre above its edge" {
-  expect view_from(roofed(3000, 2200), [0, 360, 737], 0).is_clear()
+  expect view_from(Site(terrace_with_roof(3000, 2200)), [0, 360, 737], 0).is_clear()
 
-  view = view_from(roofed(2999, 2200), [0, 360, 737], 0)
+  view = view_from(Site(terrace_with_roof(2999, 2200)), [0, 360, 737], 0)
   expect view.high_ball.roof_edge == Limit { obstacle: :roof_edge, spare: -1 }
   expect view.touchline.is_clear() and not view.is_clear()
 }
 
 test "a roof edge counts from straight above the eye, and can hide the touchline" {
-  expect view_from(roofed(5001, 1000), [0, 360, 737], 0).is_clear()
-  expect view_from(roofed(5000, 1000), [0, 360, 737], 0).touchline.roof_edge
+  expect view_from(Site(terrace_with_roof(5001, 1000)), [0, 360, 737], 0).is_clear()
+  expect view_from(Site(terrace_with_roof(5000, 1000)), [0, 360, 737], 0).touchline.roof_edge
     == Limit { obstacle: :roof_edge, spare: -200 }
 }
