@@ -1,7 +1,6 @@
-import random
 import ./model_report { model_floors_within }
 import ./profile { OwnSteps, Profile, RoofEdge }
-import ./samples { Scale, any_profile, close_steps_profile, fence, terrace, terrace_with_roof }
+import ./samples { fence, profiles_with_max_runs, terrace, terrace_with_roof }
 
 fn floors_for(given: Profile, max_runs: RunLimit) -> List<Length> {
   floors_within(Site(given), max_runs)
@@ -43,13 +42,8 @@ test "the lowest step that's enough is found, even if a taller one isn't enough"
 }
 
 test "the stand agrees with a plain model, clear or not" (seed: u64) {
-  var rng = random.new(seed)
-  for scale in Scale.all {
-    for _ in 0..10 {
-      for given in [any_profile(edit rng, scale), close_steps_profile(edit rng)] {
-        max_runs: RunLimit = 1 + rng.below(4)
-        expect floors_for(given, max_runs) == model_floors_within(given, max_runs)
-      }
-    }
+  for given in profiles_with_max_runs(seed, 10) {
+    max_runs = given.max_runs else panic("each has a limit")
+    expect floors_for(given, max_runs) == model_floors_within(given, max_runs)
   }
 }

@@ -3,7 +3,7 @@ import random
 import ./model { every_stand, model_is_clear }
 import ./profile { HighBall, Profile, RoofEdge }
 import ./samples {
-  Scale, fence, low_roof_profile, rail, steep_profile, varied_profile, with_gangways,
+  drawn_profiles, fence, gangway_profile, low_roof_profile, rail, steep_profile, varied_profile,
 }
 import ./view { view_from }
 
@@ -45,46 +45,30 @@ fn compare_with_search(given: Profile) -> Bool {
   not List.filled_by(rows, row => model_is_clear(given, ours, row)).has(false)
 }
 
-test "the stand and its verdicts agree with a search through every stand" (seed: u64) {
-  var rng = random.new(seed), solvable = 0
-  for _ in 0..60 {
-    if compare_with_search(tiny_profile(edit rng)) { solvable += 1 }
-  }
-
-  expect 0 < solvable < 60  // Both outcomes were tried.
+// Returns how many of them have a clear stand.
+fn compare_all_with_search(profiles: [Profile]) -> Int {
+  profiles.count(given => compare_with_search(given))
 }
 
-test "they also agree on profiles of other shapes and sizes" (seed: u64) {
-  var rng = random.new(seed), solvable = 0
-  for scale in Scale.all {
-    for _ in 0..15 {
-      if compare_with_search(varied_profile(edit rng, scale)) { solvable += 1 }
-    }
-  }
-
-  expect 0 < solvable < 15 * Scale.all.size
-}
-
-test "they also agree where the stand can hide the touchline from its own rows" (seed: u64) {
+test "the stand agrees with a full search where lines often just touch" (seed: u64) {
   var rng = random.new(seed)
-  for scale in Scale.all {
-    for _ in 0..15 { _ = compare_with_search(steep_profile(edit rng, scale)) }
-  }
+  profiles = List.filled_by(60, _ => tiny_profile(edit rng))
+  expect 0 < compare_all_with_search(profiles) < profiles.size  // Both outcomes were tried.
 }
 
-test "they also agree where the roof is at about the height of the eyes" (seed: u64) {
-  var rng = random.new(seed)
-  for scale in Scale.all {
-    for _ in 0..15 { _ = compare_with_search(low_roof_profile(edit rng, scale)) }
-  }
+test "the stand agrees with a full search on profiles of varied shapes" (seed: u64) {
+  profiles = drawn_profiles(seed, 15, varied_profile)
+  expect 0 < compare_all_with_search(profiles) < profiles.size
 }
 
-test "they also agree where some rows have their own steps" (seed: u64) {
-  var rng = random.new(seed)
-  for scale in Scale.all {
-    for _ in 0..15 {
-      given = varied_profile(edit rng, scale)
-      _ = compare_with_search(with_gangways(edit rng, scale, given))
-    }
-  }
+test "the stand agrees with a full search where floors get in the way" (seed: u64) {
+  _ = compare_all_with_search(drawn_profiles(seed, 15, steep_profile))
+}
+
+test "the stand agrees with a full search where the roof is near the eyes" (seed: u64) {
+  _ = compare_all_with_search(drawn_profiles(seed, 15, low_roof_profile))
+}
+
+test "the stand agrees with a full search where rows have their own steps" (seed: u64) {
+  _ = compare_all_with_search(drawn_profiles(seed, 15, gangway_profile))
 }

@@ -1,12 +1,12 @@
 // These tests run the real main on a simulated machine.
 import random
 import server/scenarios { CommandResult, run_command, start_command }
-import ./model_report { model_report, most_clear_rows }
 import ./geometry { Length, max_length }
+import ./model_report { model_report, most_clear_rows }
 import ./profile { HighBall, Profile, RoofEdge }
 import ./samples {
-  Scale, any_profile, close_steps_profile, club, club_json, club_json_with, low_roof_profile,
-  steep_profile, varied_profile, with_gangways,
+  Scale, any_profile, close_steps_profile, club, club_json, club_json_with, drawn_profiles,
+  gangway_profile, low_roof_profile, profiles_with_max_runs, steep_profile, varied_profile,
 }
 
 const club_report: Str = embed "../examples/club.txt"
@@ -164,38 +164,30 @@ fn expect_model_output(given: Profile) {
   expect result.stdout.contains("sight lines of row {min(most_clear + 1, given.row_depths.size)}\n")
 }
 
-test "the report and the exit code agree with a plain model" (seed: u64) with scenarios {
+fn expect_model_outputs(profiles: [Profile]) {
   with_tool(() => {
-    var rng = random.new(seed)
-    for scale in Scale.all {
-      for _ in 0..5 { expect_model_output(varied_profile(edit rng, scale)) }
-      for _ in 0..2 { expect_model_output(steep_profile(edit rng, scale)) }
-      for _ in 0..2 { expect_model_output(low_roof_profile(edit rng, scale)) }
-    }
+    for given in profiles { expect_model_output(given) }
   })
 }
 
-test "they also agree where some rows have their own steps" (seed: u64) with scenarios {
-  with_tool(() => {
-    var rng = random.new(seed)
-    for scale in Scale.all {
-      for _ in 0..3 {
-        given = varied_profile(edit rng, scale)
-        expect_model_output(with_gangways(edit rng, scale, given))
-      }
-    }
-  })
+test "the output agrees with the model on stands of varied shapes" (seed: u64) with scenarios {
+  expect_model_outputs(drawn_profiles(seed, 5, varied_profile))
 }
 
-test "they also agree with a limit on runs" (seed: u64) with scenarios {
-  with_tool(() => {
-    var rng = random.new(seed)
-    for scale in Scale.all {
-      for given in [any_profile(edit rng, scale), close_steps_profile(edit rng)] {
-        expect_model_output(Profile { ..given, max_runs: 1 + rng.below(4) })
-      }
-    }
-  })
+test "the output agrees with the model where floors get in the way" (seed: u64) with scenarios {
+  expect_model_outputs(drawn_profiles(seed, 2, steep_profile))
+}
+
+test "the output agrees with the model where the roof is near the eyes" (seed: u64) with scenarios {
+  expect_model_outputs(drawn_profiles(seed, 2, low_roof_profile))
+}
+
+test "the output agrees with the model where rows have their own steps" (seed: u64) with scenarios {
+  expect_model_outputs(drawn_profiles(seed, 3, gangway_profile))
+}
+
+test "the output agrees with the model under a limit on runs" (seed: u64) with scenarios {
+  expect_model_outputs(profiles_with_max_runs(seed, 1))
 }
 
 // Does as a club would, and runs again with the height that it's told to build to.

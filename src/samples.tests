@@ -124,7 +124,7 @@ pub fn low_roof_profile(edit rng: random.Rng, scale: Scale) -> Profile {
 }
 
 // The same profile, but about a quarter of the rows behind the first have steps of their own.
-pub fn with_gangways(edit rng: random.Rng, scale: Scale, given: Profile) -> Profile {
+fn with_gangways(edit rng: random.Rng, scale: Scale, given: Profile) -> Profile {
   var own_steps = List<OwnSteps>()
   for row in 2..=given.row_depths.size {
     if rng.below(4) > 0 { continue }
@@ -136,6 +136,11 @@ pub fn with_gangways(edit rng: random.Rng, scale: Scale, given: Profile) -> Prof
   Profile { ..given, own_steps }
 }
 
+pub fn gangway_profile(edit rng: random.Rng, scale: Scale) -> Profile {
+  given = varied_profile(edit rng, scale)
+  with_gangways(edit rng, scale, given)
+}
+
 // A profile of any of these kinds.
 pub fn any_profile(edit rng: random.Rng, scale: Scale) -> Profile {
   given = match rng.below(4) {
@@ -145,6 +150,20 @@ pub fn any_profile(edit rng: random.Rng, scale: Scale) -> Profile {
   }
 
   with_gangways(edit rng, scale, given)
+}
+
+// Draws `count` profiles of one kind at each scale.
+pub fn drawn_profiles(
+  seed: u64,
+  count: Int,
+  kind: fn(edit random.Rng, Scale) -> Profile,
+) -> List<Profile> {
+  var rng = random.new(seed), profiles = List<Profile>()
+  for scale in Scale.all {
+    for _ in 0..count { profiles.push(kind(edit rng, scale)) }
+  }
+
+  profiles
 }
 
 // Four to seven rows, with steps close to what they need, so that each extra run is likely to save
@@ -170,4 +189,19 @@ pub fn close_steps_profile(edit rng: random.Rng) -> Profile {
     roof: if rng.below(3) == 0 { roof } else { none },
     high_ball: HighBall { into_pitch: 100, height: rng.below(80) },
   }
+}
+
+// Draws `count` pairs at each scale: one of any kind and one with close steps. Each has a limit of
+// one to four runs.
+pub fn profiles_with_max_runs(seed: u64, count: Int) -> List<Profile> {
+  var rng = random.new(seed), profiles = List<Profile>()
+  for scale in Scale.all {
+    for _ in 0..count {
+      for given in [any_profile(edit rng, scale), close_steps_profile(edit rng)] {
+        profiles.push(Profile { ..given, max_runs: 1 + rng.below(4) })
+      }
+    }
+  }
+
+  profiles
 }

@@ -1,7 +1,7 @@
 import random
 import ./model_runs { best_front, clear_fronts }
 import ./profile { Profile }
-import ./samples { Scale, any_profile, close_steps_profile, terrace }
+import ./samples { any_profile, close_steps_profile, drawn_profiles, terrace }
 
 fn compare_with_model(given: Profile) {
   search = Search(Site(given), 6)
@@ -24,14 +24,11 @@ test "it stops at the first row that the limit can't clear" {
   expect search.clear_front(2) == [0, 360, 737]
 }
 
-test "it agrees with a search through every stand, where many are clear and some tie" (seed: u64) {
+test "the best front agrees with a full search where many are clear and some tie" (seed: u64) {
   var rng = random.new(seed)
   for _ in 0..20 { compare_with_model(close_steps_profile(edit rng)) }
 }
 
-test "they also agree on profiles of other shapes and sizes" (seed: u64) {
-  var rng = random.new(seed)
-  for scale in Scale.all {
-    for _ in 0..15 { compare_with_model(any_profile(edit rng, scale)) }
-  }
+test "the best front agrees with a full search on profiles of any kind" (seed: u64) {
+  for given in drawn_profiles(seed, 15, any_profile) { compare_with_model(given) }
 }
