@@ -1,6 +1,6 @@
 import random
 import ./geometry { Length, PositiveLength, max_length }
-import ./model { height_at, model_eye, model_is_clear }
+import ./model { Spot, height_at, model_ball, model_eye, model_is_clear, model_touchline }
 import ./profile { HighBall, Profile, RoofEdge }
 import ./samples { Scale, fence, low_roof_profile, rail, steep_profile, terrace, varied_profile }
 import ./section { Cell, Section }
@@ -124,14 +124,14 @@ test "each eye is drawn where it is, with its own row's verdict" (seed: u64) {
 test "both dotted lines are those of the row that the key names" (seed: u64) {
   for_each_section(seed, (given, floors, drawn) => {
     eye = model_eye(given, floors, drawn.named_row)
-    targets: List<(Int, Int)> = [(0, 0), (-given.high_ball.into_pitch, given.high_ball.height)]
     var on_a_line = Set<Cell>()
-    for target in targets {
+    for target in [model_touchline, model_ball(given)] {
       for column in 0..drawn.cell_at(eye).column {
         // The line's height in the middle of the column may be rounded to either millimetre.
         middle = column * drawn.cell_width + drawn.cell_width / 2
-        (down, up) = height_at(middle, eye, target)
-        (low, high) = (drawn.cell_at((middle, down)), drawn.cell_at((middle, up)))
+        height = height_at(middle, eye, target)
+        low = drawn.cell_at(Spot { distance: middle, height: height.down })
+        high = drawn.cell_at(Spot { distance: middle, height: height.up })
         on_a_line.extend([low, high])
 
         // It may go behind something or out of the picture, but it has no gaps.

@@ -3,61 +3,75 @@
 import ./geometry { Length }
 import ./profile { Profile }
 
+pub data Spot { distance: Int, height: Int }
+
+pub const model_touchline = Spot { distance: 0, height: 0 }
+
+pub fn model_ball(given: Profile) -> Spot {
+  Spot { distance: -given.high_ball.into_pitch, height: given.high_ball.height }
+}
+
+// The distance of a row's front edge.
+pub fn model_front(given: Profile, row: Int) -> Int { given.front + given.row_depths[..row].sum() }
+
+pub fn model_eye(given: Profile, floors: [Length], row: Int) -> Spot {
+  Spot {
+    distance: model_front(given, row) + given.row_depths[row] - given.eye_from_back,
+    height: floors[row] + given.eye_height,
+  }
+}
+
+// The whole millimetres on each side of an exact height.
+pub data Rounded { down: Int, up: Int }
+
+// The line's height at a distance is a weighted mean of its ends.
+pub fn height_at(distance: Int, eye: Spot, target: Spot) -> Rounded {
+  total = eye.height * (distance - target.distance) + target.height * (eye.distance - distance)
+  run = eye.distance - target.distance
+  Rounded { down: total / run, up: (total + run - 1) / run }
+}
+
 // Compares two slopes as they're seen from the eye. It's positive if `thing` appears above
 // `target`.
-fn appears_above(eye: (Int, Int), thing: (Int, Int), target: (Int, Int)) -> Int {
-  (thing.1 - eye.1) * (eye.0 - target.0) - (target.1 - eye.1) * (eye.0 - thing.0)
-}
-
-// The line's height at a distance is a weighted mean of its ends. This rounds it down and up.
-pub fn height_at(distance: Int, eye: (Int, Int), target: (Int, Int)) -> (Int, Int) {
-  total = eye.1 * (distance - target.0) + target.1 * (eye.0 - distance)
-  run = eye.0 - target.0
-  (total / run, (total + run - 1) / run)
-}
-
-pub fn model_eye(given: Profile, floors: [Length], row: Int) -> (Int, Int) {
-  (
-    given.front + given.row_depths[..row + 1].sum() - given.eye_from_back,
-    floors[row] + given.eye_height,
-  )
+fn appears_above(eye: Spot, thing: Spot, target: Spot) -> Int {
+  (thing.height - eye.height) * (eye.distance - target.distance)
+    - (target.height - eye.height) * (eye.distance - thing.distance)
 }
 
 pub fn model_is_clear(given: Profile, floors: [Length], row: Int) -> Bool {
   eye = model_eye(given, floors, row)
-  var tops = List<(Int, Int)>()
+  var tops = List<Spot>()
   for ahead in 0..row {
-    (distance, height) = model_eye(given, floors, ahead)
-    tops.push((distance, height + given.clearance))
+    other_eye = model_eye(given, floors, ahead)
+    tops.push(Spot { ..other_eye, height: other_eye.height + given.clearance })
   }
 
   // The stand is solid, so take every corner of its outline that's in front of the eye.
   var distance_so_far: Int = given.front
   for at, depth in given.row_depths {
     for corner in [distance_so_far, distance_so_far + depth] {
-      if corner < eye.0 { tops.push((corner, floors[at])) }
+      if corner < eye.distance { tops.push(Spot { distance: corner, height: floors[at] }) }
     }
 
     distance_so_far += depth
   }
 
   for railing in given.railings {
-    if railing.distance is some(distance) { tops.push((distance, railing.height)) }
+    if railing.distance is some(distance) { tops.push(Spot { distance, height: railing.height }) }
     if railing.row is some(number) and number <= row + 1 {
-      tops.push(
-        (given.front + given.row_depths[..number - 1].sum(), floors[number - 1] + railing.height)
-      )
+      height = floors[number - 1] + railing.height
+      tops.push(Spot { distance: model_front(given, number - 1), height })
     }
   }
 
-  targets: List<(Int, Int)> = [(0, 0), (-given.high_ball.into_pitch, given.high_ball.height)]
-  for target in targets {
+  for target in [model_touchline, model_ball(given)] {
     if tops.any(top => appears_above(eye, top, target) > 0) { return false }
 
     // The roof is level, so take both ends of the part that's over the line.
-    if given.roof is some(edge) and edge.distance <= eye.0 {
-      ends: List<(Int, Int)> = [(edge.distance, edge.height), (eye.0, edge.height)]
-      if ends.any(end => appears_above(eye, end, target) < 0) { return false }
+    if given.roof is some(edge) and edge.distance <= eye.distance {
+      for distance in [Int(edge.distance), eye.distance] {
+        if appears_above(eye, Spot { distance, height: edge.height }, target) < 0 { return false }
+      }
     }
   }
 

@@ -1,7 +1,10 @@
 // What the tool should say about a profile, worked out from README.md and NOTES.md. It shares
 // neither code nor definitions with the program or its proofs.
 import ./geometry { Length }
-import ./model { every_stand, height_at, model_eye, model_is_clear, model_steps }
+import ./model {
+  Spot, every_stand, height_at, model_ball, model_eye, model_front, model_is_clear, model_steps,
+  model_touchline,
+}
 import ./model_runs { best_front, clear_fronts, is_skipped, model_runs }
 import ./profile { Profile, RoofEdge }
 
@@ -11,36 +14,36 @@ type Kind = heads | railing | floor_edge | roof_edge | roof_at_eyes
 data Gap { kind: Kind, name: Text, spare: Int, is_ahead: Bool = true }
 
 // All that the line passes, in the order that settles a tie.
-fn gaps(given: Profile, floors: [Length], row: Int, target: (Int, Int)) -> List<Gap> {
+fn gaps(given: Profile, floors: [Length], row: Int, target: Spot) -> List<Gap> {
   eye = model_eye(given, floors, row)
   var found = List<Gap>()
   for ahead in reverse 0..row {
-    (distance, height) = model_eye(given, floors, ahead)
-    spare = height_at(distance, eye, target).0 - height - given.clearance
+    other_eye = model_eye(given, floors, ahead)
+    spare = height_at(other_eye.distance, eye, target).down - other_eye.height - given.clearance
     found.push(Gap { kind: :heads, name: "heads in row {ahead + 1}", spare })
   }
 
   for railing in reverse given.railings {
     number = railing.row else 0
     if number > row + 1 { continue }
-    distance = railing.distance else (given.front + given.row_depths[..number - 1].sum())
+    distance = railing.distance else model_front(given, number - 1)
     top = railing.height + if number > 0 { floors[number - 1] } else { 0 }
-    spare = height_at(distance, eye, target).0 - top
+    spare = height_at(distance, eye, target).down - top
     found.push(Gap { kind: :railing, name: railing.name, spare, is_ahead: number <= row })
   }
 
   for under in reverse 0..=row {
     if floors[under] == 0 { continue }
-    distance = given.front + given.row_depths[..under].sum()
-    spare = height_at(distance, eye, target).0 - floors[under]
+    distance = model_front(given, under)
+    spare = height_at(distance, eye, target).down - floors[under]
     name = "floor edge of row {under + 1}"
     found.push(Gap { kind: :floor_edge, name, spare, is_ahead: under < row })
   }
 
-  if given.roof is some(edge) and edge.distance <= eye.0 {
-    spare = edge.height - height_at(edge.distance, eye, target).1
+  if given.roof is some(edge) and edge.distance <= eye.distance {
+    spare = edge.height - height_at(edge.distance, eye, target).up
     found.push(Gap { kind: :roof_edge, name: "roof edge", spare, is_ahead: false })
-    over_eyes = edge.height - eye.1
+    over_eyes = edge.height - eye.height
     found.push(Gap {
       kind: :roof_at_eyes,
       name: "roof at the eyes",
@@ -53,7 +56,7 @@ fn gaps(given: Profile, floors: [Length], row: Int, target: (Int, Int)) -> List<
 }
 
 fn sees_over_front(given: Profile, floors: [Length], row: Int) -> Bool {
-  gaps(given, floors, row, (0, 0)).all(gap => gap.spare >= 0 or not gap.is_ahead)
+  gaps(given, floors, row, model_touchline).all(gap => gap.spare >= 0 or not gap.is_ahead)
 }
 
 // Adds the rows behind `front`. It tries each row's steps from the lowest, and is left with the
@@ -170,12 +173,10 @@ fn roof_needed(given: Profile, floors: [Length]) -> Int? {
   var heights = List<Int>()
   for row in 0..floors.size {
     eye = model_eye(given, floors, row)
-    if eye.0 < edge.distance { continue }
-    heights.push(eye.1)
-    heights.push(height_at(edge.distance, eye, (0, 0)).1)
-    heights.push(
-      height_at(edge.distance, eye, (-given.high_ball.into_pitch, given.high_ball.height)).1
-    )
+    if eye.distance < edge.distance { continue }
+    heights.push(eye.height)
+    heights.push(height_at(edge.distance, eye, model_touchline).up)
+    heights.push(height_at(edge.distance, eye, model_ball(given)).up)
   }
 
   heights.max()
@@ -223,8 +224,8 @@ pub fn model_report(given: Profile, with_roof_height: Bool = false) -> Text {
   var lines = "Row Step Floor Touchline limit Spare High ball limit Spare View\n"
   var sentences = "", blocked = 0
   for row, floor in floors {
-    low = gaps(given, floors, row, (0, 0))
-    high = gaps(given, floors, row, (-given.high_ball.into_pitch, given.high_ball.height))
+    low = gaps(given, floors, row, model_touchline)
+    high = gaps(given, floors, row, model_ball(given))
     shown = high.filter(gap => gap.kind is :roof_edge | :roof_at_eyes or gap.spare < 0)
     is_clear = model_is_clear(given, floors, row)
     if not is_clear { blocked += 1 }

@@ -1,4 +1,5 @@
 // Reads a drawing back from its text, as a committee would: by the scale and the row in its key.
+import ./model { Spot }
 
 // `lines` starts at the pitch and goes up. `named_row` is an index.
 pub data Section {
@@ -27,8 +28,8 @@ fn number_after(label: Str, text: Str) -> Int {
 
 pub data Cell { column: Int, line: Int }
 
-pub fn Section.cell_at(self, point: (Int, Int)) -> Cell {
-  Cell { column: point.0 / @cell_width, line: point.1 / @cell_height }
+pub fn Section.cell_at(self, spot: Spot) -> Cell {
+  Cell { column: spot.distance / @cell_width, line: spot.height / @cell_height }
 }
 
 // Blanks aren't printed at the end of a line, or above the picture.
