@@ -1,4 +1,4 @@
-import ./model_report { model_floors_within }
+import ./model_stand { model_floors_within }
 import ./profile { OwnSteps, Profile, RoofEdge }
 import ./samples { fence, profiles_with_max_runs, terrace, terrace_with_roof }
 

@@ -2,7 +2,8 @@
 import random
 import server/scenarios { CommandResult, run_command, start_command }
 import ./geometry { Length, max_length }
-import ./model_report { model_report, most_clear_rows }
+import ./model_report { model_report }
+import ./model_stand { most_clear_rows }
 import ./profile { HighBall, Profile, RoofEdge }
 import ./samples {
   Scale, any_profile, close_steps_profile, club, club_json, club_json_with, drawn_profiles,

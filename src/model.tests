@@ -1,5 +1,5 @@
-// A slow, plain model of the rules. It works straight from the profile, and shares neither code nor
-// definitions with the program or its proofs.
+// A slow, plain model of a clear view. It works straight from the profile, and shares neither code
+// nor definitions with the program or its proofs.
 import ./geometry { Length }
 import ./profile { Profile }
 

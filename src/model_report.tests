@@ -1,143 +1,43 @@
 // What the tool should say about a profile, worked out from README.md and NOTES.md. It shares
 // neither code nor definitions with the program or its proofs.
 import ./geometry { Length }
-import ./model {
-  Spot, every_stand, height_at, model_ball, model_eye, model_front, model_is_clear, model_steps,
-  model_touchline,
-}
-import ./model_runs { best_front, clear_fronts, is_skipped, model_runs }
+import ./model { height_at, model_ball, model_eye, model_is_clear, model_touchline }
+import ./model_gaps { Kind, ModelGap, model_gaps, model_tightest }
+import ./model_runs { clear_fronts, model_runs }
+import ./model_stand { chosen_floors, most_clear_rows }
 import ./profile { Profile, RoofEdge }
 
-type Kind = heads | railing | floor_edge | roof_edge | roof_at_eyes
-
-// `is_ahead` is true if it stays where it is when the row is raised.
-data Gap { kind: Kind, name: Text, spare: Int, is_ahead: Bool = true }
-
-// All that the line passes, in the order that settles a tie.
-fn gaps(given: Profile, floors: [Length], row: Int, target: Spot) -> List<Gap> {
-  eye = model_eye(given, floors, row)
-  var found = List<Gap>()
-  for ahead in reverse 0..row {
-    other_eye = model_eye(given, floors, ahead)
-    spare = height_at(other_eye.distance, eye, target).down - other_eye.height - given.clearance
-    found.push(Gap { kind: :heads, name: "heads in row {ahead + 1}", spare })
-  }
-
-  for railing in reverse given.railings {
-    number = railing.row else 0
-    if number > row + 1 { continue }
-    distance = railing.distance else model_front(given, number - 1)
-    top = railing.height + if number > 0 { floors[number - 1] } else { 0 }
-    spare = height_at(distance, eye, target).down - top
-    found.push(Gap { kind: :railing, name: railing.name, spare, is_ahead: number <= row })
-  }
-
-  for under in reverse 0..=row {
-    if floors[under] == 0 { continue }
-    distance = model_front(given, under)
-    spare = height_at(distance, eye, target).down - floors[under]
-    name = "floor edge of row {under + 1}"
-    found.push(Gap { kind: :floor_edge, name, spare, is_ahead: under < row })
-  }
-
-  if given.roof is some(edge) and edge.distance <= eye.distance {
-    spare = edge.height - height_at(edge.distance, eye, target).up
-    found.push(Gap { kind: :roof_edge, name: "roof edge", spare, is_ahead: false })
-    over_eyes = edge.height - eye.height
-    found.push(Gap {
-      kind: :roof_at_eyes,
-      name: "roof at the eyes",
-      spare: over_eyes,
-      is_ahead: false,
-    })
-  }
-
-  found
+fn tightest_cells(gaps: [ModelGap]) -> Text {
+  if model_tightest(gaps) is some(gap) { "{gap.name} {gap.spare}" } else { "nothing -" }
 }
 
-fn sees_over_front(given: Profile, floors: [Length], row: Int) -> Bool {
-  gaps(given, floors, row, model_touchline).all(gap => gap.spare >= 0 or not gap.is_ahead)
-}
-
-// Adds the rows behind `front`. It tries each row's steps from the lowest, and is left with the
-// tallest if none is enough.
-fn model_floors(given: Profile, front: [Length]) -> List<Length> {
-  var floors = copy front
-  for row in front.size..given.row_depths.size {
-    below = floors.last() else 0
-    floors.push(0)
-    for step in model_steps(given, row).sorted() {
-      floors[row] = below + step
-      if sees_over_front(given, floors, row) { break }
-    }
-  }
-
-  floors
-}
-
-pub fn model_floors_within(given: Profile, limit: Int) -> List<Length> {
-  front = best_front(given, clear_fronts(given), limit)
-  runs = model_runs(given, front)
-  var steps = given.steps.sorted()
-  if runs.size == limit {
-    row = runs[limit - 1][0]
-    steps = [front[row] - front[row - 1]]
-  }
-
-  var floors = List<Length>()
-  for step in steps {
-    floors = model_floors(Profile { ..given, steps: [step] }, front)
-    behind = List.filled_by(floors.size, row => row).filter(row => row >= front.size)
-    if behind.all(row => is_skipped(given, row) or sees_over_front(given, floors, row)) { break }
-  }
-
-  floors
-}
-
-fn tightest(found: [Gap]) -> Text {
-  if found.min_by(gap => gap.spare) is some(gap) { "{gap.name} {gap.spare}" } else { "nothing -" }
-}
-
-fn faults(found: [Gap], subject: Str) -> Text {
+// Every railing that blocks the line is named, but only the worst of each other kind.
+fn faults(gaps: [ModelGap], subject: Str) -> Text {
+  blocking = gaps.filter(gap => gap.spare < 0)
   var text = ""
-  for kind in [Kind.heads, :railing, :floor_edge, :roof_edge] {
-    blocking = found.filter(gap => gap.kind == kind and gap.spare < 0)
-    worst_first = blocking.sorted_by(gap => gap.spare)
+  if worst(blocking, :heads) is some(gap) {
+    text += "{subject} is {-gap.spare} mm short of the clearance over the {gap.name}.\n"
+  }
 
-    // `gaps` lists the railings from the profile's last to its first.
-    named: List<Gap> = if kind == :railing {
-      blocking.reversed()
-    } else {
-      copy worst_first.first_items(1)
+  for gap in blocking {
+    if gap.kind == :railing {
+      text += "{subject} is {-gap.spare} mm below the top of the {gap.name}.\n"
     }
+  }
 
-    fault = ["short of the clearance over", "below the top of", "below", "above"][Int(kind)]
-    for gap in named {
-      text += "{subject} is {-gap.spare} mm {fault} the {gap.name}.\n"
-    }
+  if worst(blocking, :floor_edge) is some(gap) {
+    text += "{subject} is {-gap.spare} mm below the {gap.name}.\n"
+  }
+
+  if worst(blocking, :roof_edge) is some(gap) {
+    text += "{subject} is {-gap.spare} mm above the roof edge.\n"
   }
 
   text
 }
 
-// The most rows from the front that any stand that's allowed gives a clear view.
-pub fn most_clear_rows(given: Profile) -> Int {
-  if given.max_runs is some(limit) { return best_front(given, clear_fronts(given), limit).size }
-
-  counts = every_stand(given).map(floors => {
-    verdicts = List.filled_by(floors.size, row => model_is_clear(given, floors, row))
-    verdicts.find(false) else floors.size
-  })
-
-  counts.max() else panic("there's always a stand")
-}
-
-fn chosen_floors(given: Profile) -> List<Length> {
-  if given.max_runs is some(limit) {
-    model_floors_within(given, limit)
-  } else {
-    model_floors(given, [])
-  }
+fn worst(gaps: [ModelGap], kind: Kind) -> ModelGap? {
+  model_tightest(gaps.filter(gap => gap.kind == kind))
 }
 
 fn run_tables(given: Profile, floors: [Length]) -> Text {
@@ -224,15 +124,15 @@ pub fn model_report(given: Profile, with_roof_height: Bool = false) -> Text {
   var lines = "Row Step Floor Touchline limit Spare High ball limit Spare View\n"
   var sentences = "", blocked = 0
   for row, floor in floors {
-    low = gaps(given, floors, row, model_touchline)
-    high = gaps(given, floors, row, model_ball(given))
+    low = model_gaps(given, floors, row, model_touchline)
+    high = model_gaps(given, floors, row, model_ball(given))
     shown = high.filter(gap => gap.kind is :roof_edge | :roof_at_eyes or gap.spare < 0)
     is_clear = model_is_clear(given, floors, row)
     if not is_clear { blocked += 1 }
 
     step = floor - if row > 0 { floors[row - 1] } else { 0 }
     verdict = if is_clear { "clear" } else { "BLOCKED" }
-    lines += "{row + 1} {step} {floor} {tightest(low)} {tightest(shown)} {verdict}\n"
+    lines += "{row + 1} {step} {floor} {tightest_cells(low)} {tightest_cells(shown)} {verdict}\n"
     sentences += faults(low, "Row {row + 1}'s line to the touchline")
     sentences += faults(high, "Row {row + 1}'s line to the high ball")
     if low.first_where(gap => gap.kind == :roof_at_eyes and gap.spare < 0) is some(gap) {
