@@ -8,7 +8,7 @@ import ./room { Line }
 import ./runs { run_steps }
 import ./site { Site }
 import ./stand { Stand }
-import ./view { Limit, Obstacle }
+import ./view { Gap, Obstacle }
 import ./visibility { has_clear_view, stays_under_roof }
 
 pub spec fn is_true_table(stand: Stand, lines: [List<Text>]) -> Bool {
@@ -27,18 +27,18 @@ pub spec fn is_true_row(stand: Stand, row: Int, cells: [Text]) -> Bool {
     and cells[0] == "{row + 1}"
     and cells[1] == "{stand.floors[row] - floor_before(stand.floors, row)}"
     and cells[2] == "{stand.floors[row]}"
-    and (any limit: Limit? {
-      stand.line(row, touchline).is_tightest(limit) and shows(stand.site, limit, cells[3], cells[4])
+    and (any gap: Gap? {
+      stand.line(row, touchline).is_tightest(gap) and shows(stand.site, gap, cells[3], cells[4])
     })
-    and (any limit: Limit? {
-      stand.line(row, stand.site.high_ball).is_high_ball_limit(limit)
-        and shows(stand.site, limit, cells[5], cells[6])
+    and (any gap: Gap? {
+      stand.line(row, stand.site.high_ball).is_high_ball_gap(gap)
+        and shows(stand.site, gap, cells[5], cells[6])
     })
     and cells[7] == if has_clear_view(stand.site, stand.floors, row) { "clear" } else { "BLOCKED" }
 }
 
-pub spec fn shows(site: Site, limit: Limit?, name: Str, spare: Str) -> Bool {
-  match limit {
+pub spec fn shows(site: Site, gap: Gap?, name: Str, spare: Str) -> Bool {
+  match gap {
     some(found) => names(site, found.obstacle, name) and spare == "{found.spare}"
     none => name == "nothing" and spare == "-"
   }
@@ -81,15 +81,15 @@ pub spec fn names_railing(line: Line, subject: Str, at: Size, text: Str) -> Bool
   text.contains("{subject} is {short} mm below the top of the {name}.\n")
 }
 
-pub spec fn is_true_limit_table(site: Site, max_runs: RunLimit, lines: [List<Text>]) -> Bool {
+pub spec fn is_true_run_limit_table(site: Site, max_runs: RunLimit, lines: [List<Text>]) -> Bool {
   lines.size == max_runs + 2
     and lines[0] == ["Most runs", "Back row's floor"]
-    and (every limit in 1..max_runs + 1 { is_true_limit_line(site, limit, lines[limit]) })
-    and is_true_limit_line(site, none, lines[max_runs + 1])
+    and (every limit in 1..max_runs + 1 { is_true_run_limit_line(site, limit, lines[limit]) })
+    and is_true_run_limit_line(site, none, lines[max_runs + 1])
 }
 
 // The line describes the stand that this site gets with this limit, whichever one that is.
-pub spec fn is_true_limit_line(site: Site, max_runs: RunLimit?, cells: [Text]) -> Bool {
+pub spec fn is_true_run_limit_line(site: Site, max_runs: RunLimit?, cells: [Text]) -> Bool {
   opaque
 
   cells.size == 2

@@ -7,14 +7,14 @@ import ./meaning {
   names_railing, names_railings_on,
 }
 import ./roof { lowest_clear_roof, lowest_roof }
-import ./run_tables { limit_table, run_table }
+import ./run_tables { run_limit_table, run_table }
 import ./stand { Stand }
-import ./view { Limit, Obstacle, Sight }
+import ./view { Gap, Obstacle, Sight }
 import ./visibility
 
 pub fn describe(stand: Stand, with_roof_height: Bool = false) -> Text {
   claim result.starts_with(row_table(stand)) and result.ends_with(summary(stand))
-  claim if stand.max_runs is some(limit) { result.contains(limit_table(stand.site, limit)) }
+  claim if stand.max_runs is some(limit) { result.contains(run_limit_table(stand.site, limit)) }
   claim every row in 0..stand.floors.size { names_blocking_railings(stand, row, result) }
   claim never panics
 
@@ -32,7 +32,7 @@ fn first_part(stand: Stand) -> Text { paragraph(row_table(stand)) + paragraph(bl
 
 fn last_part(stand: Stand) -> Text {
   limit = stand.max_runs else return summary(stand)
-  paragraph(run_table(stand)) + paragraph(limit_table(stand.site, limit)) + summary(stand)
+  paragraph(run_table(stand)) + paragraph(run_limit_table(stand.site, limit)) + summary(stand)
 }
 
 // Adds a blank line, unless there's nothing to say.
@@ -40,15 +40,15 @@ fn paragraph(text: Str) -> Text {
   if text.is_empty() { "" } else { "{text}\n" }
 }
 
-table Column      | title: Str        | align: unicode.Align {
-  row             | "Row"             | :right
-  step            | "Step"            | :right
-  floor           | "Floor"           | :right
-  touchline_limit | "Touchline limit" | :left
-  touchline_spare | "Spare"           | :right
-  high_ball_limit | "High ball limit" | :left
-  high_ball_spare | "Spare"           | :right
-  verdict         | "View"            | :left
+table Column         | title: Str        | align: unicode.Align {
+  row                | "Row"             | :right
+  step               | "Step"            | :right
+  floor              | "Floor"           | :right
+  touchline_obstacle | "Touchline limit" | :left
+  touchline_spare    | "Spare"           | :right
+  high_ball_obstacle | "High ball limit" | :left
+  high_ball_spare    | "Spare"           | :right
+  verdict            | "View"            | :left
 }
 
 fn row_table(stand: Stand) -> Text {
@@ -82,20 +82,20 @@ fn cell(stand: Stand, row: Int, column: Column) -> Text {
     :row => "{row + 1}"
     :step => "{stand.step_to(row)}"
     :floor => "{stand.floors[row]}"
-    :touchline_limit => limit_name(stand, stand.touchline_limit(row))
-    :touchline_spare => limit_spare(stand.touchline_limit(row))
-    :high_ball_limit => limit_name(stand, stand.high_ball_limit(row))
-    :high_ball_spare => limit_spare(stand.high_ball_limit(row))
+    :touchline_obstacle => obstacle_cell(stand, stand.touchline_gap(row))
+    :touchline_spare => spare_cell(stand.touchline_gap(row))
+    :high_ball_obstacle => obstacle_cell(stand, stand.high_ball_gap(row))
+    :high_ball_spare => spare_cell(stand.high_ball_gap(row))
     :verdict => if stand.views[row].is_clear() { "clear" } else { "BLOCKED" }
   }
 }
 
-fn limit_name(stand: Stand, limit: Limit?) -> Text {
-  if limit is some(found) { obstacle_name(stand, found.obstacle) } else { "nothing" }
+fn obstacle_cell(stand: Stand, gap: Gap?) -> Text {
+  if gap is some(found) { obstacle_name(stand, found.obstacle) } else { "nothing" }
 }
 
-fn limit_spare(limit: Limit?) -> Text {
-  if limit is some(found) { "{found.spare}" } else { "-" }
+fn spare_cell(gap: Gap?) -> Text {
+  if gap is some(found) { "{found.spare}" } else { "-" }
 }
 
 fn obstacle_name(stand: Stand, obstacle: Obstacle) -> Text {
@@ -120,9 +120,9 @@ fn blockages(stand: Stand) -> Text {
     text += blockages_of(stand, row, touchline, seen.touchline, "{line} to the touchline")
     text += blockages_of(stand, row, ball, seen.high_ball, "{line} to the high ball")
 
-    // Both lines share this limit, so the row gets one sentence.
-    if seen.touchline.roof_at_eyes is some(limit) and view.blocks(limit) {
-      text += "Row {row + 1}'s eyes are {-limit.spare} mm above the roof.\n"
+    // Both lines share this gap, so the row gets one sentence.
+    if seen.touchline.roof_at_eyes is some(gap) and view.blocks(gap) {
+      text += "Row {row + 1}'s eyes are {-gap.spare} mm above the roof.\n"
     }
   }
 
@@ -154,21 +154,21 @@ fn railing_blockages(stand: Stand, row: Int, target: Point, subject: Str) -> Tex
   claim names_railings_on(line, subject, result)
 
   var text = ""
-  limits = view.blocking_railings(stand.site, stand.floors, row, target)
-  for at, limit in limits {
+  gaps = view.blocking_railings(stand.site, stand.floors, row, target)
+  for at, gap in gaps {
     invariant every done in 0..at {
-      if limits[done].obstacle is :railing(named) { names_railing(line, subject, named, text) }
+      if gaps[done].obstacle is :railing(named) { names_railing(line, subject, named, text) }
     }
 
-    text += blockage(stand, subject, "below the top of", limit)
+    text += blockage(stand, subject, "below the top of", gap)
   }
 
   text
 }
 
-// It's empty unless the limit blocks the line.
-fn blockage(stand: Stand, subject: Str, fault: Str, limit: Limit?) -> Text {
-  if limit is some(found) and view.blocks(found) {
+// It's empty unless the line is blocked there.
+fn blockage(stand: Stand, subject: Str, fault: Str, gap: Gap?) -> Text {
+  if gap is some(found) and view.blocks(found) {
     "{subject} is {-found.spare} mm {fault} the {obstacle_name(stand, found.obstacle)}.\n"
   } else {
     ""

@@ -207,7 +207,7 @@ test "under a height for a clear stand, the room is measured from that stand's f
     """
 }
 
-test "a stand with no runs has only the table of limits" {
+test "a stand with no runs has only the table of limits on runs" {
   stand = Stand.lowest(Site(Profile { ..terrace(), row_depths: [1000] }), 2)
   expect describe(stand) == """
     Row  Step  Floor  Touchline limit  Spare  High ball limit  Spare  View

@@ -36,15 +36,15 @@ pub fn lowest_roof(stand: Stand) -> Int? {
 
   edge = try stand.site.roof
   back_row = stand.views[stand.views.size - 1]
-  limit = try back_row.high_ball.tightest_at_roof()
+  gap = try back_row.high_ball.tightest_at_roof()
 
   // Lowering the roof by its smaller spare leaves it over both ends of the line, but only just.
   spec line = stand.line(back, ball)
   prove line.is_described_by(back_row.high_ball)
   prove line.passes(:roof_edge)
-  prove limit.spare == min(line.spare(:roof_edge), line.spare(:roof_at_eyes))
+  prove gap.spare == min(line.spare(:roof_edge), line.spare(:roof_at_eyes))
   prove line.spare(:roof_at_eyes) == edge.height - eyes
-  lowest = edge.height - limit.spare
+  lowest = edge.height - gap.spare
   prove above(stand.site, stand.floors, back, ball, edge.distance, lowest) <= 0
   prove lowest == eyes or above(stand.site, stand.floors, back, ball, edge.distance, lowest - 1) > 0
   proof back_row_decides(stand, edge, lowest)

@@ -2,7 +2,7 @@
 // use these definitions, and they call none of the code that they judge.
 import ./geometry { Length, Point, touchline }
 import ./site { Site }
-import ./view { Limit, Obstacle, Sight }
+import ./view { Gap, Obstacle, Sight }
 import ./visibility { above, sees, stays_under_roof, top_of }
 
 // One row's line to the touchline or to the high ball.
@@ -52,27 +52,23 @@ pub spec fn Line.spare(self, obstacle: Obstacle) -> Int {
 
 spec fn Line.run(self) -> Int { @site.rows[@row].eye - @target.distance }
 
-// The limit names an obstacle that the line passes, and gives the gap there.
-pub spec fn Line.measures(self, limit: Limit) -> Bool {
-  @passes(limit.obstacle) and limit.spare == @spare(limit.obstacle)
+// `gap` names an obstacle that the line passes, and gives the real spare there.
+pub spec fn Line.measures(self, gap: Gap) -> Bool {
+  @passes(gap.obstacle) and gap.spare == @spare(gap.obstacle)
 }
 
-// If the line passes this obstacle, there's a limit, and it promises no more room than there is.
-pub spec fn Line.allows_for(self, obstacle: Obstacle, limit: Limit?) -> Bool {
-  if @passes(obstacle) { limit is some(found) and found.spare <= @spare(obstacle) }
+// If the line passes this obstacle, `gap` isn't none, and promises no more room than there is.
+pub spec fn Line.allows_for(self, obstacle: Obstacle, gap: Gap?) -> Bool {
+  if @passes(obstacle) { gap is some(found) and found.spare <= @spare(obstacle) }
 }
 
-// The sight has the tightest limit of each kind.
+// The sight has the tightest gap of each kind.
 pub spec fn Line.is_described_by(self, sight: Sight) -> Bool {
-  (if sight.heads is some(limit) { limit.obstacle is :heads(_) and @measures(limit) })
-    and (if sight.railing is some(limit) { limit.obstacle is :railing(_) and @measures(limit) })
-    and (if sight.floor_edge is some(limit) {
-      limit.obstacle is :floor_edge(_) and @measures(limit)
-    })
-    and (if sight.roof_edge is some(limit) { limit.obstacle is :roof_edge and @measures(limit) })
-    and (if sight.roof_at_eyes is some(limit) {
-      limit.obstacle is :roof_at_eyes and @measures(limit)
-    })
+  (if sight.heads is some(gap) { gap.obstacle is :heads(_) and @measures(gap) })
+    and (if sight.railing is some(gap) { gap.obstacle is :railing(_) and @measures(gap) })
+    and (if sight.floor_edge is some(gap) { gap.obstacle is :floor_edge(_) and @measures(gap) })
+    and (if sight.roof_edge is some(gap) { gap.obstacle is :roof_edge and @measures(gap) })
+    and (if sight.roof_at_eyes is some(gap) { gap.obstacle is :roof_at_eyes and @measures(gap) })
     and (every ahead in 0..@row { @allows_for(:heads(ahead), sight.heads) })
     and (every at in 0..@site.railings.size { @allows_for(:railing(at), sight.railing) })
     and (every under in 0..@row + 1 { @allows_for(:floor_edge(under), sight.floor_edge) })
@@ -80,42 +76,42 @@ pub spec fn Line.is_described_by(self, sight: Sight) -> Bool {
     and @allows_for(:roof_at_eyes, sight.roof_at_eyes)
 }
 
-// Nothing is closer to the line than `limit`, which is none only if the line passes nothing.
-pub spec fn Line.is_tightest(self, limit: Limit?) -> Bool {
-  (if limit is some(found) { @measures(found) })
-    and every obstacle: Obstacle { @allows_for(obstacle, limit) }
+// Nothing is closer to the line than `gap`, which is none only if the line passes nothing.
+pub spec fn Line.is_tightest(self, gap: Gap?) -> Bool {
+  (if gap is some(found) { @measures(found) })
+    and every obstacle: Obstacle { @allows_for(obstacle, gap) }
 }
 
-// While the line is clear, this is the tighter of the roof's two limits, or none if the line
+// While the line is clear, this is the tighter of the roof's two gaps, or none if the line
 // doesn't pass under the roof.
-pub spec fn Line.is_high_ball_limit(self, limit: Limit?) -> Bool {
-  if not sees(@site, @floors, @row, @target) { return @is_tightest(limit) }
+pub spec fn Line.is_high_ball_gap(self, gap: Gap?) -> Bool {
+  if not sees(@site, @floors, @row, @target) { return @is_tightest(gap) }
   if @passes(:roof_edge) {
-    limit is some(found)
+    gap is some(found)
       and found.obstacle is :roof_edge | :roof_at_eyes
       and @measures(found)
-      and @allows_for(:roof_edge, limit)
-      and @allows_for(:roof_at_eyes, limit)
+      and @allows_for(:roof_edge, gap)
+      and @allows_for(:roof_at_eyes, gap)
   } else {
-    limit is none
+    gap is none
   }
 }
 
-// Wherever the line is under the roof, it has all the room that `limit` says. With no limit, the
+// Wherever the line is under the roof, it has all the room that `gap` says. If that's none, the
 // roof doesn't reach as far forward as the eye.
-pub spec fn Line.has_room_under_roof(self, limit: Limit?) -> Bool {
-  match limit {
+pub spec fn Line.has_room_under_roof(self, gap: Gap?) -> Bool {
+  match gap {
     some(found) => stays_under_roof(@site, @floors, @row, @target, found.spare)
     none => if @site.roof is some(edge) { edge.distance > @site.rows[@row].eye }
   }
 }
 
-// Whichever limit the table shows for a line, it doesn't overstate the room under the roof.
-pub proof fn no_room_under_roof_is_overstated(line: Line, limit: Limit?) {
-  require line.is_tightest(limit) or line.is_high_ball_limit(limit)
-  claim line.has_room_under_roof(limit)
+// Whichever gap the table shows for a line, it doesn't overstate the room under the roof.
+pub proof fn no_room_under_roof_is_overstated(line: Line, gap: Gap?) {
+  require line.is_tightest(gap) or line.is_high_ball_gap(gap)
+  claim line.has_room_under_roof(gap)
 
-  if limit is some(found) { roof_is_closest_at_an_end(line, found.spare) }
+  if gap is some(found) { roof_is_closest_at_an_end(line, found.spare) }
 }
 
 // A straight line that has this gap at the roof's edge and at the eye has it all the way between.

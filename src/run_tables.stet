@@ -2,7 +2,7 @@
 import unicode
 import ./geometry { Length }
 import ./lowest { ends_as_best_front_does, unlimited_stands_end_alike }
-import ./meaning { is_true_limit_line, is_true_limit_table, shows_outcome }
+import ./meaning { is_true_run_limit_line, is_true_run_limit_table, shows_outcome }
 import ./profile { RunLimit }
 import ./runs { runs_in }
 import ./search { Search }
@@ -28,14 +28,14 @@ pub fn run_table(stand: Stand) -> Text {
   unicode.format_table(lines, [:right, :right, :right, :right, :right])
 }
 
-pub fn limit_table(site: Site, max_runs: RunLimit) -> Text {
-  claim result == unicode.format_table(limit_cells(site, max_runs), [:right, :right])
+pub fn run_limit_table(site: Site, max_runs: RunLimit) -> Text {
+  claim result == unicode.format_table(run_limit_cells(site, max_runs), [:right, :right])
 
-  unicode.format_table(limit_cells(site, max_runs), [:right, :right])
+  unicode.format_table(run_limit_cells(site, max_runs), [:right, :right])
 }
 
-fn limit_cells(site: Site, max_runs: RunLimit) -> List<List<Text>> {
-  claim is_true_limit_table(site, max_runs, result)
+fn run_limit_cells(site: Site, max_runs: RunLimit) -> List<List<Text>> {
+  claim is_true_run_limit_table(site, max_runs, result)
   claim never panics
 
   search = Search(site, max_runs)
@@ -47,7 +47,7 @@ fn limit_cells(site: Site, max_runs: RunLimit) -> List<List<Text>> {
 
 fn limited_line(search: Search, limit: RunLimit) -> List<Text> {
   require limit <= search.max_runs
-  claim is_true_limit_line(search.site, limit, result)
+  claim is_true_run_limit_line(search.site, limit, result)
   claim never panics
 
   front = search.clear_front(limit)
@@ -62,7 +62,7 @@ fn limited_line(search: Search, limit: RunLimit) -> List<Text> {
 }
 
 fn unlimited_line(site: Site) -> List<Text> {
-  claim is_true_limit_line(site, none, result)
+  claim is_true_run_limit_line(site, none, result)
   claim never panics
 
   unlimited = Stand.lowest(site)

@@ -8,7 +8,7 @@ import ./limited { floors_within }
 import ./profile { RunLimit }
 import ./room { Line }
 import ./site { Site }
-import ./view { Limit, View, view_from }
+import ./view { Gap, View, view_from }
 import ./visibility { has_clear_view, sees }
 
 pub type Stand {
@@ -78,7 +78,7 @@ pub fn Stand.step_to(self, row: Int) -> Int {
   if row == 0 { @floors[0] } else { @floors[row] - @floors[row - 1] }
 }
 
-pub fn Stand.touchline_limit(self, row: Int) -> Limit? {
+pub fn Stand.touchline_gap(self, row: Int) -> Gap? {
   require 0 <= row < @views.size
   claim @line(row, touchline).is_tightest(result)
 
@@ -88,9 +88,9 @@ pub fn Stand.touchline_limit(self, row: Int) -> Limit? {
 
 // A clear line to the high ball often passes closest to the heads in front, but it's the roof that
 // would hide a higher ball.
-pub fn Stand.high_ball_limit(self, row: Int) -> Limit? {
+pub fn Stand.high_ball_gap(self, row: Int) -> Gap? {
   require 0 <= row < @views.size
-  claim @line(row, @site.high_ball).is_high_ball_limit(result)
+  claim @line(row, @site.high_ball).is_high_ball_gap(result)
 
   sight = @views[row].high_ball
   proof view.finds_tightest(@line(row, @site.high_ball), sight)
@@ -101,9 +101,9 @@ pub fn Stand.high_ball_limit(self, row: Int) -> Limit? {
 // the row's two spares.
 pub proof fn no_room_is_overstated(stand: Stand, row: Int, obstacle: view.Obstacle) {
   require 0 <= row < stand.floors.size
-  claim stand.line(row, touchline).allows_for(obstacle, stand.touchline_limit(row))
-  claim stand.line(row, stand.site.high_ball).allows_for(obstacle, stand.touchline_limit(row))
-    or stand.line(row, stand.site.high_ball).allows_for(obstacle, stand.high_ball_limit(row))
+  claim stand.line(row, touchline).allows_for(obstacle, stand.touchline_gap(row))
+  claim stand.line(row, stand.site.high_ball).allows_for(obstacle, stand.touchline_gap(row))
+    or stand.line(row, stand.site.high_ball).allows_for(obstacle, stand.high_ball_gap(row))
 
   low = stand.line(row, touchline)
   if low.passes(obstacle) and obstacle is not :roof_edge | :roof_at_eyes {

@@ -11,21 +11,15 @@ import ./visibility {
 pub type Obstacle = heads(Size) | railing(Size) | floor_edge(Size) | roof_edge | roof_at_eyes
 
 // A line misses the obstacle by `spare` mm, beyond any required clearance. It's blocked if that's
-// negative.
-pub data Limit { obstacle: Obstacle, spare: Int }
+// negative. The report shows one for each line, as its "limit" and "Spare".
+pub data Gap { obstacle: Obstacle, spare: Int }
 
-// The tightest limit of each kind on one line, or none if the line passes nothing of that kind.
-pub data Sight {
-  heads: Limit?,
-  railing: Limit?,
-  floor_edge: Limit?,
-  roof_edge: Limit?,
-  roof_at_eyes: Limit?,
-}
+// The tightest gap of each kind on one line, or none if the line passes nothing of that kind.
+pub data Sight { heads: Gap?, railing: Gap?, floor_edge: Gap?, roof_edge: Gap?, roof_at_eyes: Gap? }
 
 pub data View { touchline: Sight, high_ball: Sight }
 
-pub fn blocks(limit: Limit?) -> Bool { limit is some(found) and found.spare < 0 }
+pub fn blocks(gap: Gap?) -> Bool { gap is some(found) and found.spare < 0 }
 
 pub fn Sight.is_clear(self) -> Bool {
   not (blocks(@heads)
@@ -37,11 +31,11 @@ pub fn Sight.is_clear(self) -> Bool {
 
 pub fn View.is_clear(self) -> Bool { @touchline.is_clear() and @high_ball.is_clear() }
 
-pub fn Sight.limits(self) -> List<Limit> {
-  [@heads, @railing, @floor_edge, @roof_edge, @roof_at_eyes].filter_map(limit => limit)
+pub fn Sight.gaps(self) -> List<Gap> {
+  [@heads, @railing, @floor_edge, @roof_edge, @roof_at_eyes].filter_map(gap => gap)
 }
 
-pub fn Sight.tightest(self) -> Limit? {
+pub fn Sight.tightest(self) -> Gap? {
   claim result == @heads
     or result == @railing
     or result == @floor_edge
@@ -53,25 +47,25 @@ pub fn Sight.tightest(self) -> Limit? {
     and is_no_looser(result, @roof_edge)
     and is_no_looser(result, @roof_at_eyes)
 
-  @limits().min_by(limit => limit.spare)
+  @gaps().min_by(gap => gap.spare)
 }
 
 // The roof is level and the line is straight, so they're closest at the edge or at the eyes.
-pub fn Sight.tightest_at_roof(self) -> Limit? {
-  [@roof_edge, @roof_at_eyes].filter_map(limit => limit).min_by(limit => limit.spare)
+pub fn Sight.tightest_at_roof(self) -> Gap? {
+  [@roof_edge, @roof_at_eyes].filter_map(gap => gap).min_by(gap => gap.spare)
 }
 
-spec fn is_no_looser(limit: Limit?, other: Limit?) -> Bool {
-  if other is some(rival) { limit is some(found) and found.spare <= rival.spare }
+spec fn is_no_looser(gap: Gap?, other: Gap?) -> Bool {
+  if other is some(rival) { gap is some(found) and found.spare <= rival.spare }
 }
 
-// The tightest of a sight's limits is the tightest of all the obstacles on its line.
+// The tightest of a sight's gaps is the tightest of all the obstacles on its line.
 pub proof fn finds_tightest(line: Line, sight: Sight) {
   require line.is_described_by(sight)
   claim line.is_tightest(sight.tightest())
 
-  limit = sight.tightest()
-  prove every obstacle: Obstacle { line.allows_for(obstacle, limit) } by {
+  gap = sight.tightest()
+  prove every obstacle: Obstacle { line.allows_for(obstacle, gap) } by {
     match obstacle {
       :heads(_) => prove line.allows_for(obstacle, sight.heads)
       :railing(_) => prove line.allows_for(obstacle, sight.railing)
@@ -138,8 +132,8 @@ fn look_at(site: Site, floors: [Length], row: Int, target: Point) -> Sight {
     heads: tightest_row(site, floors, row, line),
     railing: tightest_railing(site, floors, line),
     floor_edge: tightest_floor_edge(site, floors, row, line),
-    roof_edge: roof.map(edge => Limit { obstacle: :roof_edge, spare: line.room_under(edge) }),
-    roof_at_eyes: roof.map(edge => Limit {
+    roof_edge: roof.map(edge => Gap { obstacle: :roof_edge, spare: line.room_under(edge) }),
+    roof_at_eyes: roof.map(edge => Gap {
       obstacle: :roof_at_eyes,
       spare: edge.height - line.eye.height,
     }),
@@ -171,100 +165,100 @@ proof fn measures_real_gaps(real: Line, line: SightLine) {
   }
 }
 
-fn tightest_row(site: Site, floors: [Length], row: Int, line: SightLine) -> Limit? {
+fn tightest_row(site: Site, floors: [Length], row: Int, line: SightLine) -> Gap? {
   require 0 <= row < floors.size, floors.size == site.rows.size
   claim every ahead in 0..row {
-    result is some(limit) and limit.spare <= line.room_over(site.over_heads(floors, ahead))
+    result is some(gap) and gap.spare <= line.room_over(site.over_heads(floors, ahead))
   }
 
-  claim if result is some(limit) {
-    limit.obstacle is :heads(ahead)
+  claim if result is some(gap) {
+    gap.obstacle is :heads(ahead)
       and ahead < row
-      and limit.spare == line.room_over(site.over_heads(floors, ahead))
+      and gap.spare == line.room_over(site.over_heads(floors, ahead))
   }
 
-  var tightest: Limit? = none
+  var tightest: Gap? = none
   for ahead in 0..row {
     spare = line.room_over(site.over_heads(floors, ahead))
-    tightest = tighter(tightest, Limit { obstacle: :heads(ahead), spare })
+    tightest = tighter(tightest, Gap { obstacle: :heads(ahead), spare })
   }
 
   tightest
 }
 
-fn tightest_railing(site: Site, floors: [Length], line: SightLine) -> Limit? {
+fn tightest_railing(site: Site, floors: [Length], line: SightLine) -> Gap? {
   require floors.size == site.rows.size
   claim every railing in site.railings {
     if railing.distance < line.eye.distance {
-      result is some(limit) and limit.spare <= line.room_over(railing.top(floors))
+      result is some(gap) and gap.spare <= line.room_over(railing.top(floors))
     }
   }
 
-  claim if result is some(limit) {
-    limit.obstacle is :railing(at)
+  claim if result is some(gap) {
+    gap.obstacle is :railing(at)
       and at < site.railings.size
       and site.railings[at].distance < line.eye.distance
-      and limit.spare == line.room_over(site.railings[at].top(floors))
+      and gap.spare == line.room_over(site.railings[at].top(floors))
   }
 
-  var tightest: Limit? = none
+  var tightest: Gap? = none
   for at, railing in site.railings {
     if railing.distance >= line.eye.distance { continue }
     spare = line.room_over(railing.top(floors))
-    tightest = tighter(tightest, Limit { obstacle: :railing(at), spare })
+    tightest = tighter(tightest, Gap { obstacle: :railing(at), spare })
   }
 
   tightest
 }
 
 // Each railing that blocks this row's line to `target`, in the profile's order.
-pub fn blocking_railings(site: Site, floors: [Length], row: Int, target: Point) -> List<Limit> {
+pub fn blocking_railings(site: Site, floors: [Length], row: Int, target: Point) -> List<Gap> {
   require 0 <= row < floors.size, floors.size == site.rows.size, target.distance <= 0
 
   spec real = Line { site, floors, row, target }
-  claim every limit in result {
-    limit.obstacle is :railing(_) and real.measures(limit) and limit.spare < 0
+  claim every gap in result {
+    gap.obstacle is :railing(_) and real.measures(gap) and gap.spare < 0
   }
 
   claim every at in 0..site.railings.size {
     if real.passes(:railing(at)) and real.spare(:railing(at)) < 0 {
-      any limit in result { limit.obstacle == :railing(at) }
+      any gap in result { gap.obstacle == :railing(at) }
     }
   }
 
   line = SightLine { eye: site.eye(floors, row), target }
   proof measures_real_gaps(real, line)
-  var blocking = List<Limit>()
+  var blocking = List<Gap>()
   for at, railing in site.railings {
     if railing.distance >= line.eye.distance { continue }
     spare = line.room_over(railing.top(floors))
-    if spare < 0 { blocking.push(Limit { obstacle: :railing(at), spare }) }
+    if spare < 0 { blocking.push(Gap { obstacle: :railing(at), spare }) }
   }
 
   blocking
 }
 
 // A row has to see over its own floor too. One that's level with the pitch has no edge.
-fn tightest_floor_edge(site: Site, floors: [Length], row: Int, line: SightLine) -> Limit? {
+fn tightest_floor_edge(site: Site, floors: [Length], row: Int, line: SightLine) -> Gap? {
   require 0 <= row < floors.size, floors.size == site.rows.size
   claim every under in 0..row + 1 {
     if floors[under] > 0 {
-      result is some(limit) and limit.spare <= line.room_over(site.floor_edge(floors, under))
+      result is some(gap) and gap.spare <= line.room_over(site.floor_edge(floors, under))
     }
   }
 
-  claim if result is some(limit) {
-    limit.obstacle is :floor_edge(under)
+  claim if result is some(gap) {
+    gap.obstacle is :floor_edge(under)
       and under <= row
       and floors[under] > 0
-      and limit.spare == line.room_over(site.floor_edge(floors, under))
+      and gap.spare == line.room_over(site.floor_edge(floors, under))
   }
 
-  var tightest: Limit? = none
+  var tightest: Gap? = none
   for under in 0..row + 1 {
     if floors[under] == 0 { continue }
     spare = line.room_over(site.floor_edge(floors, under))
-    tightest = tighter(tightest, Limit { obstacle: :floor_edge(under), spare })
+    tightest = tighter(tightest, Gap { obstacle: :floor_edge(under), spare })
   }
 
   tightest
@@ -277,6 +271,6 @@ fn roof_reaching(site: Site, eye: Point) -> Point? {
 }
 
 // On a tie this takes `next`, so that the nearer of two rows is the one that's named.
-fn tighter(so_far: Limit?, next: Limit) -> Limit {
-  if so_far is some(limit) and limit.spare < next.spare { limit } else { next }
+fn tighter(so_far: Gap?, next: Gap) -> Gap {
+  if so_far is some(gap) and gap.spare < next.spare { gap } else { next }
 }
