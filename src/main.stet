@@ -6,9 +6,9 @@ import cli
 import io
 import json
 import system
+import ./design_proof { no_choice_does_better }
 import ./drawing
 import ./fit { fits_together }
-import ./lowest { no_choice_does_better }
 import ./meaning { clears, no_choice_clears }
 import ./profile { RunLimit }
 import ./report

@@ -1,7 +1,7 @@
 // Puts a stand into words: a table of its rows, what blocks any of them, and a summary.
 import unicode
+import ./design_proof { no_choice_does_better }
 import ./geometry { Length, Point, touchline }
-import ./lowest { no_choice_does_better }
 import ./meaning {
   is_true_roof_advice, is_true_row, is_true_summary, is_true_table, names_blocking_railings,
   names_railing, names_railings_on,

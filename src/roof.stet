@@ -1,6 +1,6 @@
 // How high the roof has to be for a finished stand, and for a clear one.
+import ./design_proof { no_choice_does_better }
 import ./geometry { Length, Point, max_length, touchline }
-import ./lowest { no_choice_does_better }
 import ./meaning {
   differs_only_in_roof_height, fits_under, has_row_under_roof, is_all_clear, is_choice,
   is_lowest_clear_roof, is_lowest_roof, is_rerun, no_roof_height_clears,

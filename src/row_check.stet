@@ -2,8 +2,8 @@
 // clear, then a line that clears the nearest of them clears all that they do. So their heights
 // don't matter, but for the nearest floor's.
 import ./design { floor_before, is_high_enough, lowest_eye }
+import ./design_proof { high_ball_clears_too }
 import ./geometry { Length, Point, touchline }
-import ./lowest { high_ball_clears_too }
 import ./site { Site }
 import ./visibility { has_clear_view, sees }
 

@@ -2,9 +2,9 @@
 import ./design {
   lowest_floors, takes_lowest_step, takes_tallest_step_if_short, uses_available_steps,
 }
+import ./design_within_runs { floors_within }
 import ./fronts { is_best_within }
 import ./geometry { Length, Point, touchline }
-import ./limited { floors_within }
 import ./profile { RunLimit }
 import ./room { Line }
 import ./site { Site }

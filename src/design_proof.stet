@@ -1,5 +1,5 @@
-// The proof that choosing one step at a time finds the lowest clear stand, whenever there is one,
-// and that the search does the same within a limit on runs.
+// Steps in the proof that a Stand is the lowest there is, whether design.stet chose it one row at a
+// time or design_within_runs.stet searched for it. Nothing here runs.
 import ./design {
   floor_before, is_high_enough, lowest_floors, takes_lowest_step, uses_available_steps,
 }
