@@ -1,6 +1,5 @@
-import ./geometry { PositiveLength }
 import ./profile { HighBall, Profile, RoofEdge }
-import ./samples { fence, rail, terrace }
+import ./samples { fence, rail, terrace, two_rows_under_roof }
 import ./site { Site }
 
 fn report_on(given: Profile) -> Text { describe(Stand.lowest(Site(given))) }
@@ -75,20 +74,8 @@ test "the summary says where the steps run out" {
   )
 }
 
-// Two rows, with eyes 5 and 6 m from the touchline and 1,200 and 1,600 mm up, and a lower ball.
-fn under_roof(distance: Length, height: Length) -> Profile {
-  Profile {
-    ..terrace(),
-    row_depths: [1000, 1000],
-    clearance: 90,
-    steps: [400],
-    roof: RoofEdge { distance, height },
-    high_ball: HighBall { into_pitch: 6000, height: 1000 },
-  }
-}
-
 test "eyes that are exactly at the roof's height are clear" {
-  expect report_on(under_roof(2000, 1600)) == """
+  expect report_on(two_rows_under_roof(2000, 1600)) == """
     Row  Step  Floor  Touchline limit   Spare  High ball limit   Spare  View
       1     0      0  roof at the eyes    400  roof at the eyes    400  clear
       2   400    400  roof at the eyes      0  roof at the eyes      0  clear
@@ -100,7 +87,7 @@ test "eyes that are exactly at the roof's height are clear" {
 }
 
 test "eyes that are a millimetre above the roof are blocked" {
-  expect report_on(under_roof(2000, 1599)) == """
+  expect report_on(two_rows_under_roof(2000, 1599)) == """
     Row  Step  Floor  Touchline limit   Spare  High ball limit   Spare  View
       1     0      0  roof at the eyes    399  roof at the eyes    399  clear
       2   400    400  roof at the eyes     -1  roof at the eyes     -1  BLOCKED
@@ -114,7 +101,7 @@ test "eyes that are a millimetre above the roof are blocked" {
 }
 
 test "where the eyes are straight above the roof edge, it's the edge that's named" {
-  expect report_on(under_roof(6000, 1500)) == """
+  expect report_on(two_rows_under_roof(6000, 1500)) == """
     Row  Step  Floor  Touchline limit  Spare  High ball limit  Spare  View
       1     0      0  nothing              -  nothing              -  clear
       2   400    400  roof edge         -100  roof edge         -100  BLOCKED
@@ -130,7 +117,7 @@ test "where the eyes are straight above the roof edge, it's the edge that's name
 }
 
 test "the sentence on a row's eyes follows its others, and a row in front of the roof has none" {
-  given = Profile { ..under_roof(5500, 1100), row_depths: [1000, 1000, 1000] }
+  given = Profile { ..two_rows_under_roof(5500, 1100), row_depths: [1000, 1000, 1000] }
   expect report_on(given) == """
     Row  Step  Floor  Touchline limit   Spare  High ball limit   Spare  View
       1     0      0  nothing               -  nothing               -  clear
@@ -152,7 +139,7 @@ test "the sentence on a row's eyes follows its others, and a row in front of the
 
 test "a line that slopes up from the eyes is closest to the roof at its edge" {
   high_ball = HighBall { into_pitch: 20_000, height: 10_000 }
-  expect report_on(Profile { ..under_roof(3000, 5000), high_ball }) == """
+  expect report_on(Profile { ..two_rows_under_roof(3000, 5000), high_ball }) == """
     Row  Step  Floor  Touchline limit   Spare  High ball limit  Spare  View
       1     0      0  roof at the eyes   3800  roof edge         3096  clear
       2   400    400  heads in row 1       43  roof edge         2430  clear
@@ -165,46 +152,10 @@ test "a line that slopes up from the eyes is closest to the roof at its edge" {
 
 test "a level line is as close to the roof at the eyes as at the edge, and the edge is named" {
   high_ball = HighBall { into_pitch: 6000, height: 1200 }
-  text = report_on(Profile { ..under_roof(2000, 1600), high_ball })
+  text = report_on(Profile { ..two_rows_under_roof(2000, 1600), high_ball })
   expect text.contains(
     "  1     0      0  roof at the eyes    400  roof edge           400  clear\n"
   )
-}
-
-// The ball is lower than the eyes, so the roof has to be as high as they are.
-fn advice_for_eyes_at(eye_height: PositiveLength) -> Text {
-  given = Profile { ..under_roof(2000, 5000), eye_height, steps: [600] }
-  roof_advice(Stand.lowest(Site(given)))
-}
-
-test "less than 2,000 mm above the back row's floor is pointed out" {
-  expect advice_for_eyes_at(2000) == "For this stand, the roof can be as low as 2600 mm.\n"
-  expect advice_for_eyes_at(1999) == """
-    For this stand, the roof can be as low as 2599 mm.
-    That leaves only 1999 mm above the back row's floor.
-
-    """
-}
-
-test "that comes before the warning that no roof height will do" {
-  given = Profile { ..under_roof(2000, 1000), steps: [100] }
-  expect roof_advice(Stand.lowest(Site(given))) == """
-    For this stand, the roof has to be raised to 1300 mm.
-    That leaves only 1200 mm above the back row's floor.
-    No roof height clears every row, so don't build to this one.
-
-    """
-}
-
-test "under a height for a clear stand, the room is measured from that stand's floor" {
-  given = Profile { ..under_roof(7000, 1000), row_depths: [1000, 1000, 1000], steps: [350, 400] }
-  stand = Stand.lowest(Site(given), 1)
-  expect stand.floors == [0, 350, 700]
-  expect roof_advice(stand) == """
-    For a clear stand, the roof has to be raised to 2000 mm.
-    That leaves only 1200 mm above the back row's floor.
-
-    """
 }
 
 test "a stand with no runs has only the table of limits on runs" {

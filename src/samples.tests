@@ -31,6 +31,18 @@ pub fn terrace_with_roof(distance: Length, height: Length) -> Profile {
   Profile { ..terrace(), roof: RoofEdge { distance, height } }
 }
 
+// Two rows, with eyes 5 and 6 m from the touchline and 1,200 and 1,600 mm up, and a lower ball.
+pub fn two_rows_under_roof(distance: Length, height: Length) -> Profile {
+  Profile {
+    ..terrace(),
+    row_depths: [1000, 1000],
+    clearance: 90,
+    steps: [400],
+    roof: RoofEdge { distance, height },
+    high_ball: HighBall { into_pitch: 6000, height: 1000 },
+  }
+}
+
 pub fn fence(distance: PositiveLength, height: Length) -> Railing {
   Railing { name: "fence", height, distance, row: none }
 }
