@@ -3,9 +3,9 @@ import ./geometry { Point, touchline }
 import ./meaning { names_blocking_railings, names_railing, names_railings_on }
 import ./row_table { obstacle_name }
 import ./stand { Stand }
-import ./view { Gap, Sight }
+import ./view { Obstacle, Sight, blocking_gaps, blocks }
 
-pub fn blockages(stand: Stand) -> Text {
+pub fn explain_blocked_rows(stand: Stand) -> Text {
   claim every row in 0..stand.floors.size { names_blocking_railings(stand, row, result) }
 
   ball = stand.site.high_ball
@@ -14,11 +14,11 @@ pub fn blockages(stand: Stand) -> Text {
     invariant every done in 0..row { names_blocking_railings(stand, done, text) }
 
     line = "Row {row + 1}'s line"
-    text += blockages_of(stand, row, touchline, seen.touchline, "{line} to the touchline")
-    text += blockages_of(stand, row, ball, seen.high_ball, "{line} to the high ball")
+    text += explain_line(stand, row, touchline, seen.touchline, "{line} to the touchline")
+    text += explain_line(stand, row, ball, seen.high_ball, "{line} to the high ball")
 
     // Both lines share this gap, so the row gets one sentence.
-    if seen.touchline.roof_at_eyes is some(gap) and view.blocks(gap) {
+    if seen.touchline.roof_at_eyes is some(gap) and blocks(gap) {
       text += "Row {row + 1}'s eyes are {-gap.spare} mm above the roof.\n"
     }
   }
@@ -26,48 +26,32 @@ pub fn blockages(stand: Stand) -> Text {
   text
 }
 
-// Every railing that blocks the line is named, but only the worst of the heads and of the floors.
-fn blockages_of(stand: Stand, row: Int, target: Point, sight: Sight, subject: Str) -> Text {
-  proved require 0 <= row < stand.floors.size and target.distance <= 0
-  proved require stand.line(row, target).is_described_by(sight)
-  claim names_railings_on(stand.line(row, target), subject, result)
-
-  railings = if view.blocks(sight.railing) {
-    railing_blockages(stand, row, target, subject)
-  } else {
-    ""
-  }
-
-  blockage(stand, subject, "short of the clearance over", sight.heads)
-    + railings
-    + blockage(stand, subject, "below", sight.floor_edge)
-    + blockage(stand, subject, "above", sight.roof_edge)
-}
-
-fn railing_blockages(stand: Stand, row: Int, target: Point, subject: Str) -> Text {
+fn explain_line(stand: Stand, row: Int, target: Point, sight: Sight, subject: Str) -> Text {
   proved require 0 <= row < stand.floors.size and target.distance <= 0
 
   spec line = stand.line(row, target)
+  proved require line.is_described_by(sight)
   claim names_railings_on(line, subject, result)
 
   var text = ""
-  gaps = view.blocking_railings(stand.site, stand.floors, row, target)
+  gaps = blocking_gaps(stand.site, stand.floors, row, target, sight)
   for at, gap in gaps {
     invariant every done in 0..at {
       if gaps[done].obstacle is :railing(named) { names_railing(line, subject, named, text) }
     }
 
-    text += blockage(stand, subject, "below the top of", gap)
+    name = obstacle_name(stand, gap.obstacle)
+    text += "{subject} is {-gap.spare} mm {wrong_side_of(gap.obstacle)} the {name}.\n"
   }
 
   text
 }
 
-// It's empty unless the line is blocked there.
-fn blockage(stand: Stand, subject: Str, fault: Str, gap: Gap?) -> Text {
-  if gap is some(found) and view.blocks(found) {
-    "{subject} is {-found.spare} mm {fault} the {obstacle_name(stand, found.obstacle)}.\n"
-  } else {
-    ""
+fn wrong_side_of(obstacle: Obstacle) -> Str {
+  match obstacle {
+    :heads(_) => "short of the clearance over"
+    :railing(_) => "below the top of"
+    :floor_edge(_) => "below"
+    :roof_edge | :roof_at_eyes => "above"
   }
 }

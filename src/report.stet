@@ -1,5 +1,5 @@
 // Puts the parts of the report in order, and ends it with a summary.
-import ./blocked_rows { blockages }
+import ./blocked_rows { explain_blocked_rows }
 import ./design_proof { no_choice_does_better }
 import ./meaning { is_true_summary, names_blocking_railings }
 import ./roof_advice { roof_advice }
@@ -25,7 +25,7 @@ pub proof fn roof_advice_is_all_that_is_added(stand: Stand) {
 }
 
 fn about_each_row(stand: Stand) -> Text {
-  paragraph(row_table(stand)) + paragraph(blockages(stand))
+  paragraph(row_table(stand)) + paragraph(explain_blocked_rows(stand))
 }
 
 fn about_whole_stand(stand: Stand) -> Text {

@@ -202,40 +202,20 @@ fn tightest_railing(site: Site, floors: [Length], line: SightLine) -> Gap? {
   }
 
   var tightest: Gap? = none
-  for at, railing in site.railings {
-    if railing.distance >= line.eye.distance { continue }
-    spare = line.room_over(railing.top(floors))
-    tightest = tighter(tightest, Gap { obstacle: :railing(at), spare })
+  for at in 0..site.railings.size {
+    if railing_gap(site, floors, line, at) is some(gap) { tightest = tighter(tightest, gap) }
   }
 
   tightest
 }
 
-// Each railing that blocks this row's line to `target`, in the profile's order.
-pub fn blocking_railings(site: Site, floors: [Length], row: Int, target: Point) -> List<Gap> {
-  require 0 <= row < floors.size, floors.size == site.rows.size, target.distance <= 0
+// It's none unless the railing is between the eye and the pitch.
+fn railing_gap(site: Site, floors: [Length], line: SightLine, at: Size) -> Gap? {
+  require floors.size == site.rows.size, at < site.railings.size
 
-  spec real = Line { site, floors, row, target }
-  claim every gap in result {
-    gap.obstacle is :railing(_) and real.measures(gap) and gap.spare < 0
-  }
-
-  claim every at in 0..site.railings.size {
-    if real.passes(:railing(at)) and real.spare(:railing(at)) < 0 {
-      any gap in result { gap.obstacle == :railing(at) }
-    }
-  }
-
-  line = SightLine { eye: site.eye(floors, row), target }
-  proof measures_real_gaps(real, line)
-  var blocking = List<Gap>()
-  for at, railing in site.railings {
-    if railing.distance >= line.eye.distance { continue }
-    spare = line.room_over(railing.top(floors))
-    if spare < 0 { blocking.push(Gap { obstacle: :railing(at), spare }) }
-  }
-
-  blocking
+  railing = site.railings[at]
+  if railing.distance >= line.eye.distance { return none }
+  Gap { obstacle: :railing(at), spare: line.room_over(railing.top(floors)) }
 }
 
 // A row has to see over its own floor too. One that's level with the pitch has no edge.
@@ -262,6 +242,49 @@ fn tightest_floor_edge(site: Site, floors: [Length], row: Int, line: SightLine) 
   }
 
   tightest
+}
+
+// What blocks this row's line to `target`: the worst heads, every railing in the profile's order,
+// the worst floor edge, and the roof's edge. The roof at the eyes is the same for both of a row's
+// lines, so it's left out.
+pub fn blocking_gaps(
+  site: Site,
+  floors: [Length],
+  row: Int,
+  target: Point,
+  sight: Sight,
+) -> List<Gap> {
+  proved require 0 <= row < floors.size and floors.size == site.rows.size and target.distance <= 0
+
+  spec real = Line { site, floors, row, target }
+  proved require real.is_described_by(sight)
+  claim every gap in result { real.measures(gap) and gap.spare < 0 }
+  claim every at in 0..site.railings.size {
+    if real.passes(:railing(at)) and real.spare(:railing(at)) < 0 {
+      any gap in result { gap.obstacle == :railing(at) }
+    }
+  }
+
+  var gaps = List<Gap>()
+  add_if_blocked(edit gaps, sight.heads)
+
+  // A Sight has only the tightest railing, so the others have to be measured again. That can be
+  // skipped if the line clears the tightest, since it then clears them all.
+  if blocks(sight.railing) {
+    line = SightLine { eye: site.eye(floors, row), target }
+    proof measures_real_gaps(real, line)
+    for at in 0..site.railings.size {
+      add_if_blocked(edit gaps, railing_gap(site, floors, line, at))
+    }
+  }
+
+  add_if_blocked(edit gaps, sight.floor_edge)
+  add_if_blocked(edit gaps, sight.roof_edge)
+  gaps
+}
+
+fn add_if_blocked(edit gaps: List<Gap>, gap: Gap?) {
+  if gap is some(found) and blocks(found) { gaps.push(found) }
 }
 
 // The roof's edge, if the roof reaches as far forward as this eye.
