@@ -1,6 +1,6 @@
 // The report's sentences on why rows are blocked.
+import ./definitions/true_report { names_blocking_railings, names_railing, names_railings_on }
 import ./geometry { Point, touchline }
-import ./meaning { names_blocking_railings, names_railing, names_railings_on }
 import ./row_table { obstacle_name }
 import ./stand { Stand }
 import ./view { Obstacle, Sight, blocking_gaps, blocks }

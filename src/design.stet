@@ -1,9 +1,9 @@
 // Chooses a stand's heights, one row at a time from the front. Raising a row never helps it to see
 // under the roof or over its own floor or railing, and only makes things harder for those behind.
 // So each row takes the lowest step that lets it see the touchline over what's in front.
+import ./definitions/visibility { top_of }
 import ./geometry { Length, lowest_eye_over }
 import ./site { Site }
-import ./visibility { top_of }
 
 // Returns the height of each row's floor above the pitch.
 pub fn lowest_floors(site: Site) -> List<Length> {

@@ -1,20 +1,20 @@
 // Steps in the proof that a Stand is the lowest there is, whether design.stet chose it one row at a
 // time or design_within_runs.stet searched for it. Nothing here runs.
+import ./definitions/choices {
+  is_choice, no_back_row_is_lower, no_choice_clears, no_clear_choice_is_lower,
+}
+import ./definitions/visibility {
+  above, clears, clears_floor_edges, clears_railings, clears_rows, has_clear_view, sees,
+}
 import ./design {
   floor_before, is_high_enough, lowest_floors, takes_lowest_step, uses_available_steps,
 }
-import ./fronts { clear_front_has_clear_views, is_allowed_front, is_best_front, is_best_within }
-import ./geometry { Length, Point, touchline }
-import ./meaning {
-  clears, is_choice, no_back_row_is_lower, no_choice_clears, no_clear_choice_is_lower,
-}
+import ./fronts { clear_front_has_clear_views, is_best_front, is_best_within }
+import ./geometry { Length, touchline }
 import ./profile { RunLimit }
 import ./runs { fewer_rows_have_no_more_runs }
 import ./site { Site }
 import ./stand { Stand }
-import ./visibility {
-  above, clears_floor_edges, clears_railings, clears_rows, has_clear_view, hits_roof, sees, top_of,
-}
 
 // Take any other stand that's built from the available steps, and whose first `count` rows have a
 // clear view. Those rows have a clear view in our stand too, and none of them is higher.

@@ -6,10 +6,11 @@ import cli
 import io
 import json
 import system
+import ./definitions/choices { no_choice_clears }
+import ./definitions/fit { fits_together }
+import ./definitions/visibility { clears }
 import ./design_proof { no_choice_does_better }
 import ./drawing
-import ./fit { fits_together }
-import ./meaning { clears, no_choice_clears }
 import ./profile { RunLimit }
 import ./report
 import ./site { Misfit, Site }

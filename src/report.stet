@@ -1,7 +1,7 @@
 // Puts the parts of the report in order, and ends it with a summary.
 import ./blocked_rows { explain_blocked_rows }
+import ./definitions/true_report { is_true_summary, names_blocking_railings }
 import ./design_proof { no_choice_does_better }
-import ./meaning { is_true_summary, names_blocking_railings }
 import ./roof_advice { roof_advice }
 import ./row_table { row_table }
 import ./run_tables { run_limit_table, run_table }

@@ -1,13 +1,16 @@
 // How high the roof has to be for a finished stand, and for a clear one.
+import ./definitions/choices { is_choice }
+import ./definitions/roof_heights {
+  differs_only_in_roof_height, fits_under, has_row_under_roof, is_lowest_clear_roof, is_lowest_roof,
+  is_rerun, no_roof_height_clears,
+}
+import ./definitions/visibility {
+  above, has_clear_view, is_all_clear, sees, stays_under_roof, top_of,
+}
 import ./design_proof { no_choice_does_better }
 import ./geometry { Length, Point, max_length, touchline }
-import ./meaning {
-  differs_only_in_roof_height, fits_under, has_row_under_roof, is_all_clear, is_choice,
-  is_lowest_clear_roof, is_lowest_roof, is_rerun, no_roof_height_clears,
-}
 import ./site { Site }
 import ./stand { Stand }
-import ./visibility { above, has_clear_view, sees, stays_under_roof, top_of }
 
 // The lowest roof that blocks no row, with its edge at the profile's distance. It's none if no row
 // is under a roof.

@@ -1,6 +1,6 @@
 // What --roof-height adds to the report. roof.stet works out the heights.
+import ./definitions/true_report { is_true_roof_advice }
 import ./geometry { Length }
-import ./meaning { is_true_roof_advice }
 import ./roof { ClearRoof, lowest_clear_roof, lowest_roof }
 import ./stand { Stand }
 

@@ -1,9 +1,9 @@
 // The report's table of rows: each one's step and floor, its tightest gaps, and its verdict.
 import unicode
-import ./meaning { is_true_row, is_true_table }
+import ./definitions/true_report { is_true_row, is_true_table }
+import ./definitions/visibility
 import ./stand { Stand }
 import ./view { Gap, Obstacle }
-import ./visibility
 
 table Column         | title: Str        | align: unicode.Align {
   row                | "Row"             | :right

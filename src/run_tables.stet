@@ -1,8 +1,8 @@
 // The report's two tables for a limit on runs: the stand's runs, and what each extra run saves.
 import unicode
+import ./definitions/true_report { is_true_run_limit_line, is_true_run_limit_table, shows_outcome }
 import ./design_proof { ends_as_best_front_does, unlimited_stands_end_alike }
 import ./geometry { Length }
-import ./meaning { is_true_run_limit_line, is_true_run_limit_table, shows_outcome }
 import ./profile { RunLimit }
 import ./runs { runs_in }
 import ./search { Search }

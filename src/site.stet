@@ -1,5 +1,5 @@
 // Everything about a stand that's known before its heights are chosen.
-import ./fit { fits_together, own_steps_fit, railing_fits, rows_fit }
+import ./definitions/fit { fits_together, own_steps_fit, railing_fits, rows_fit }
 import ./geometry { Length, Point, PositiveLength, max_length }
 import ./profile { Name, OwnSteps, Profile, Steps }
 

@@ -1,4 +1,6 @@
 // A finished stand: its heights, and what each of its rows can see.
+import ./definitions/room { Line }
+import ./definitions/visibility { has_clear_view, sees }
 import ./design {
   lowest_floors, takes_lowest_step, takes_tallest_step_if_short, uses_available_steps,
 }
@@ -6,10 +8,8 @@ import ./design_within_runs { floors_within }
 import ./fronts { is_best_within }
 import ./geometry { Length, Point, touchline }
 import ./profile { RunLimit }
-import ./room { Line }
 import ./site { Site }
 import ./view { Gap, View, view_from }
-import ./visibility { has_clear_view, sees }
 
 pub type Stand {
   pub readonly site: Site,

@@ -1,11 +1,11 @@
 // Checks what one row of a finished stand can see, however its heights were chosen.
-import ./geometry { Length, Point, SightLine, touchline }
-import ./room { Line }
-import ./site { Site }
-import ./visibility {
+import ./definitions/room { Line }
+import ./definitions/visibility {
   clears_floor_edges, clears_railings, clears_rows, has_clear_view, hits_roof, sees,
   stays_above_stand, stays_under_roof,
 }
+import ./geometry { Length, Point, SightLine, touchline }
+import ./site { Site }
 
 // Each number is an index into the site's rows or railings.
 pub type Obstacle = heads(Size) | railing(Size) | floor_edge(Size) | roof_edge | roof_at_eyes

@@ -1,8 +1,8 @@
 // How much room a line really has at each obstacle, and which obstacle is the tightest. Only claims
 // use these definitions, and they call none of the code that they judge.
-import ./geometry { Length, Point, touchline }
-import ./site { Site }
-import ./view { Gap, Obstacle, Sight }
+import ../geometry { Length, Point, touchline }
+import ../site { Site }
+import ../view { Gap, Obstacle, Sight }
 import ./visibility { above, sees, stays_under_roof, top_of }
 
 // One row's line to the touchline or to the high ball.

@@ -1,15 +1,17 @@
 // When the report's words and numbers are true of a stand. Only claims use these definitions, and
 // they call none of the code that they judge.
-import ./design { floor_before, uses_available_steps }
-import ./fit { longest }
-import ./geometry { Length, touchline }
-import ./profile { RunLimit }
+import ../design { floor_before }
+import ../geometry { touchline }
+import ../profile { RunLimit }
+import ../site { Site }
+import ../stand { Stand }
+import ../view { Gap, Obstacle }
+import ./choices { no_back_row_is_lower, no_choice_clears, no_clear_choice_is_lower }
+import ./roof_heights {
+  has_row_under_roof, is_lowest_clear_roof, is_lowest_roof, is_rerun, no_roof_height_clears,
+}
 import ./room { Line }
-import ./runs { run_steps }
-import ./site { Site }
-import ./stand { Stand }
-import ./view { Gap, Obstacle }
-import ./visibility { has_clear_view, stays_under_roof }
+import ./visibility { clears, has_clear_view, is_all_clear }
 
 pub spec fn is_true_table(stand: Stand, lines: [List<Text>]) -> Bool {
   lines.size == stand.floors.size + 1
@@ -109,67 +111,6 @@ pub spec fn shows_outcome(stand: Stand, cell: Str) -> Bool {
     }
 }
 
-// If the roof were at this height, neither line of any row would be above it at any point.
-pub spec fn fits_under(stand: Stand, height: Int) -> Bool {
-  if stand.site.roof is some(edge) {
-    every row in 0..stand.floors.size {
-      stays_under_roof(stand.site, stand.floors, row, touchline, edge.height - height)
-        and stays_under_roof(
-          stand.site,
-          stand.floors,
-          row,
-          stand.site.high_ball,
-          edge.height - height,
-        )
-    }
-  }
-}
-
-pub spec fn is_lowest_roof(stand: Stand, height: Int) -> Bool {
-  fits_under(stand, height) and not fits_under(stand, height - 1)
-}
-
-pub spec fn has_row_under_roof(site: Site) -> Bool {
-  site.roof is some(edge) and any row in site.rows { edge.distance <= row.eye }
-}
-
-pub spec fn differs_only_in_roof_height(site: Site, other: Site) -> Bool {
-  other.rows == site.rows
-    and other.eye_height == site.eye_height
-    and other.clearance == site.clearance
-    and other.front_steps == site.front_steps
-    and other.steps == site.steps
-    and other.own_steps == site.own_steps
-    and other.railings == site.railings
-    and other.high_ball == site.high_ball
-    and other.roof?.distance == site.roof?.distance
-}
-
-// `other` is what the club gets by running again with only the roof's height changed.
-pub spec fn is_rerun(stand: Stand, other: Stand) -> Bool {
-  other.max_runs == stand.max_runs and differs_only_in_roof_height(stand.site, other.site)
-}
-
-pub spec fn is_all_clear(stand: Stand) -> Bool {
-  clears(stand.site, stand.floors, stand.floors.size)
-}
-
-// A profile may have this height. Running again gives a clear stand with it or any that's higher,
-// and a blocked one with any that's lower.
-pub spec fn is_lowest_clear_roof(stand: Stand, height: Int) -> Bool {
-  height <= longest and every other: Stand {
-    if is_rerun(stand, other) and other.site.roof is some(edge) {
-      is_all_clear(other) == (edge.height >= height)
-    }
-  }
-}
-
-pub spec fn no_roof_height_clears(stand: Stand) -> Bool {
-  every other: Stand {
-    if is_rerun(stand, other) { not is_all_clear(other) }
-  }
-}
-
 pub spec fn is_true_roof_advice(stand: Stand, text: Str) -> Bool {
   opaque
 
@@ -237,47 +178,5 @@ pub spec fn is_true_summary(stand: Stand, text: Str) -> Bool {
           + "Blocked rows: {blocked} of {rows}. {opening} choice of these steps clears {hopeless}.\n"
       and no_choice_clears(site, stand.max_runs, count)
       and clears(site, stand.floors, count - 1)
-  }
-}
-
-// The first `count` rows all have a clear view.
-pub spec fn clears(site: Site, floors: [Length], count: Int) -> Bool {
-  require count <= floors.size, floors.size == site.rows.size
-
-  every row in 0..count { has_clear_view(site, floors, row) }
-}
-
-// A whole stand, with each step from its row's list, and no more runs than are allowed.
-pub spec fn is_choice(site: Site, max_runs: RunLimit?, floors: [Length]) -> Bool {
-  floors.size == site.rows.size
-    and uses_available_steps(site, floors)
-    and if max_runs is some(limit) { run_steps(site, floors).size <= limit }
-}
-
-pub spec fn no_choice_clears(site: Site, max_runs: RunLimit?, count: Int) -> Bool {
-  require count <= site.rows.size
-
-  every other: List<Length> {
-    not (is_choice(site, max_runs, other) and clears(site, other, count))
-  }
-}
-
-pub spec fn no_clear_choice_is_lower(site: Site, floors: [Length]) -> Bool {
-  require floors.size == site.rows.size
-
-  every other: List<Length> {
-    if is_choice(site, none, other) and clears(site, other, other.size) {
-      every row in 0..floors.size { floors[row] <= other[row] }
-    }
-  }
-}
-
-pub spec fn no_back_row_is_lower(site: Site, max_runs: RunLimit, floors: [Length]) -> Bool {
-  require floors.size == site.rows.size
-
-  every other: List<Length> {
-    if is_choice(site, max_runs, other) and clears(site, other, other.size) {
-      floors[floors.size - 1] <= other[floors.size - 1]
-    }
   }
 }

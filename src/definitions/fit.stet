@@ -1,6 +1,6 @@
 // Which profiles have measurements that fit together, as NOTES.md puts it. Only claims use these
 // definitions, and they call none of the code that they judge.
-import ./profile { Profile, Railing }
+import ../profile { Profile, Railing }
 
 // 1,000 km. It's written out here so that a change to the code's own limit breaks a proof.
 pub const longest = 1_000_000_000

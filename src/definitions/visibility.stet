@@ -1,7 +1,8 @@
 // What it means for a row to have a clear view. Only claims use these definitions, and they call
 // none of the code that they judge. `floors` has the height of each row's floor, from the front.
-import ./geometry { Length, Point, touchline }
-import ./site { Railing, Site }
+import ../geometry { Length, Point, touchline }
+import ../site { Railing, Site }
+import ../stand { Stand }
 
 // How far this row's line to `target` is above a point, times the line's horizontal length.
 pub spec fn above(
@@ -115,4 +116,15 @@ pub spec fn has_clear_view(site: Site, floors: [Length], row: Int) -> Bool {
   require 0 <= row < floors.size, floors.size == site.rows.size
 
   sees(site, floors, row, touchline) and sees(site, floors, row, site.high_ball)
+}
+
+// The first `count` rows all have a clear view.
+pub spec fn clears(site: Site, floors: [Length], count: Int) -> Bool {
+  require count <= floors.size, floors.size == site.rows.size
+
+  every row in 0..count { has_clear_view(site, floors, row) }
+}
+
+pub spec fn is_all_clear(stand: Stand) -> Bool {
+  clears(stand.site, stand.floors, stand.floors.size)
 }
