@@ -1,7 +1,10 @@
 // Chooses a stand's heights, one row at a time from the front. Raising a row never helps it to see
 // under the roof or over its own floor or railing, and only makes things harder for those behind.
 // So each row takes the lowest step that lets it see the touchline over what's in front.
-import ./definitions/visibility { top_of }
+import ./definitions/steps {
+  available_steps, floor_before, is_high_enough, takes_lowest_step, takes_tallest_step_if_short,
+  uses_available_steps,
+}
 import ./geometry { Length, lowest_eye_over }
 import ./site { Site }
 
@@ -85,66 +88,4 @@ fn choose_step(steps: [Length], rise: Int) -> Length {
   }
 
   steps.filter(step => step >= rise).min() else steps.max() else panic("there's at least one step")
-}
-
-pub spec fn floor_before(floors: [Length], row: Int) -> Int {
-  require 0 <= row <= floors.size
-
-  if row == 0 { 0 } else { floors[row - 1] }
-}
-
-pub spec fn available_steps(site: Site, row: Int) -> [Length] {
-  require 0 <= row < site.rows.size
-
-  if row == 0 { return site.front_steps }
-  if site.own_steps[row] is some(own) { own } else { site.steps }
-}
-
-pub spec fn uses_available_steps(site: Site, floors: [Length]) -> Bool {
-  require floors.size <= site.rows.size
-
-  every row in 0..floors.size {
-    available_steps(site, row).any(step => floors[row] == floor_before(floors, row) + step)
-  }
-}
-
-// An eye at this height in the row behind `floors` sees the touchline over everything in front.
-pub spec fn is_high_enough(site: Site, floors: [Length], eye: Int) -> Bool {
-  opaque
-
-  require floors.size < site.rows.size
-
-  row = floors.size
-  distance = site.rows[row].eye
-  (every ahead in 0..row {
-    eye * site.rows[ahead].eye >= (floors[ahead] + site.eye_height + site.clearance) * distance
-      and eye * site.rows[ahead].front >= floors[ahead] * distance
-  })
-    and every railing in site.railings {
-      if railing.row is none or (railing.row is some(own) and own < row) {
-        eye * railing.distance >= top_of(railing, floors) * distance
-      }
-    }
-}
-
-// If any available step would make this row high enough, then it's high enough, and no higher than
-// that step would make it.
-pub spec fn takes_lowest_step(site: Site, floors: [Length], row: Int) -> Bool {
-  require 0 <= row < floors.size <= site.rows.size
-
-  every step in available_steps(site, row) {
-    if is_high_enough(site, floors[..row], floor_before(floors, row) + step + site.eye_height) {
-      floors[row] <= floor_before(floors, row) + step
-        and is_high_enough(site, floors[..row], floors[row] + site.eye_height)
-    }
-  }
-}
-
-// If this row isn't high enough, then no available step would have made it any higher.
-pub spec fn takes_tallest_step_if_short(site: Site, floors: [Length], row: Int) -> Bool {
-  require 0 <= row < floors.size <= site.rows.size
-
-  if not is_high_enough(site, floors[..row], floors[row] + site.eye_height) {
-    every step in available_steps(site, row) { floor_before(floors, row) + step <= floors[row] }
-  }
 }

@@ -3,12 +3,11 @@
 import ./definitions/choices {
   is_choice, no_back_row_is_lower, no_choice_clears, no_clear_choice_is_lower,
 }
+import ./definitions/steps { floor_before, is_high_enough, takes_lowest_step, uses_available_steps }
 import ./definitions/visibility {
   above, clears, clears_floor_edges, clears_railings, clears_rows, has_clear_view, sees,
 }
-import ./design {
-  floor_before, is_high_enough, lowest_floors, takes_lowest_step, uses_available_steps,
-}
+import ./design { lowest_floors }
 import ./fronts { clear_front_has_clear_views, is_best_front, is_best_within }
 import ./geometry { Length, touchline }
 import ./profile { RunLimit }

@@ -1,10 +1,11 @@
 // Chooses a stand's heights within a limit on runs. The search clears as many rows as it can, and
 // any that are left behind those share one step.
-import ./design { floor_before, lowest_eye, next_floor, uses_available_steps }
+import ./definitions/steps { floor_before, run_steps, uses_available_steps }
+import ./design { lowest_eye, next_floor }
 import ./fronts { is_best_within }
 import ./geometry { Length, max_length }
 import ./profile { RunLimit }
-import ./runs { run_steps, runs_in, runs_use_shared_steps }
+import ./runs { runs_in, runs_use_shared_steps }
 import ./search { Search }
 import ./site { Site }
 

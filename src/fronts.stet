@@ -1,11 +1,10 @@
 // What it means for some rows from the front to be the best that a limit on runs allows. Only
 // claims use these definitions. A front has the floors of those rows, and may stop short of the
 // back row.
+import ./definitions/steps { available_steps, floor_before, run_steps, uses_available_steps }
 import ./definitions/visibility { clears }
-import ./design { available_steps, floor_before, uses_available_steps }
 import ./geometry { Length }
 import ./row_check { agrees_with_full_check, is_clear_behind }
-import ./runs { run_steps }
 import ./site { Site }
 
 // This row's step is from its list, and it's clear if the rows in front are.

@@ -2,6 +2,7 @@
 // site.stet checks that they fit together.
 import json { Json }
 import unicode
+import ./definitions/as_given { stands_for }
 import ./geometry { Length, PositiveLength }
 
 pub type Depths = List<PositiveLength> where it.size > 0, "needs at least one row"
@@ -54,9 +55,4 @@ pub fn parse(source: [u8]) -> Profile {
   claim if succeeds { stands_for(source, result) }
 
   json.decode_strict<Profile>(source)
-}
-
-spec fn stands_for(source: [u8], given: Profile) -> Bool {
-  text = json.unmarked(source)  // A byte-order mark is skipped.
-  is_utf8(text) and json.means_strictly(text, given)
 }

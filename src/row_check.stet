@@ -1,8 +1,9 @@
 // A quick check of one row's view, for a search that tries many heights. If the rows in front are
 // clear, then a line that clears the nearest of them clears all that they do. So their heights
 // don't matter, but for the nearest floor's.
+import ./definitions/steps { floor_before, is_high_enough }
 import ./definitions/visibility { has_clear_view, sees }
-import ./design { floor_before, is_high_enough, lowest_eye }
+import ./design { lowest_eye }
 import ./design_proof { high_ball_clears_too }
 import ./geometry { Length, Point, touchline }
 import ./site { Site }

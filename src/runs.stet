@@ -1,5 +1,5 @@
 // Runs of equal steps. Row 1 and rows with their own steps belong to no run, and don't end one.
-import ./design { floor_before, uses_available_steps }
+import ./definitions/steps { run_steps, uses_available_steps }
 import ./geometry { Length }
 import ./site { Site }
 
@@ -27,23 +27,6 @@ pub fn runs_in(site: Site, floors: [Length]) -> List<Run> {
   }
 
   runs
-}
-
-pub spec fn is_in_a_run(site: Site, row: Int) -> Bool {
-  require 0 <= row < site.rows.size
-
-  row > 0 and site.own_steps[row] is none
-}
-
-// The step of each run, from the front.
-pub spec fn run_steps(site: Site, floors: [Length]) -> [Int] {
-  require floors.size <= site.rows.size
-
-  if floors.size == 0 { return [] }
-  row = floors.size - 1
-  ahead = run_steps(site, floors[..row])
-  step = floors[row] - floor_before(floors, row)
-  if is_in_a_run(site, row) and ahead.last() != step { ahead + [step] } else { ahead }
 }
 
 pub proof fn fewer_rows_have_no_more_runs(site: Site, floors: [Length], count: Int) {

@@ -3,12 +3,12 @@
 // budget of runs, only the one that ends lowest matters to the rows behind.
 part search_proof
 
-import ./design { available_steps, floor_before }
+import ./definitions/steps { available_steps, floor_before, is_in_a_run, run_steps }
 import ./fronts { is_allowed_front, is_best_front, is_clear_front, is_good_step }
 import ./geometry { Length, max_length }
 import ./profile { RunLimit }
 import ./row_check { RowCheck, is_clear_behind, stays_clear_if_lower }
-import ./runs { is_in_a_run, run_steps }
+import ./runs
 import ./site { Site }
 
 // Some rows from the front may have `runs` runs. They may also end with one more, if that has the

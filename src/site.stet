@@ -1,7 +1,8 @@
 // Everything about a stand that's known before its heights are chosen.
+import ./definitions/as_given { has_given_rows, has_given_steps, is_as_given }
 import ./definitions/fit { fits_together, own_steps_fit, railing_fits, rows_fit }
 import ./geometry { Length, Point, PositiveLength, max_length }
-import ./profile { Name, OwnSteps, Profile, Steps }
+import ./profile { Name, Profile, Steps }
 
 // The distances of a row's two edges and its spectators' eyes.
 pub data Row { front: PositiveLength, eye: PositiveLength, back: PositiveLength }
@@ -143,33 +144,6 @@ pub fn Site.new(given: Profile) -> Site {
     roof: given.roof.map(edge => Point { distance: edge.distance, height: edge.height }),
     high_ball: Point { distance: -given.high_ball.into_pitch, height: given.high_ball.height },
   }
-}
-
-pub spec fn has_given_rows(rows: [Row], given: Profile) -> Bool {
-  rows.size <= given.row_depths.size and every at, row in rows {
-    row.front == (if at == 0 { given.front } else { rows[at - 1].back })
-      and row.back - row.front == given.row_depths[at]
-      and row.back - row.eye == given.eye_from_back
-  }
-}
-
-pub spec fn is_as_given(railing: Railing, given: profile.Railing) -> Bool {
-  railing.name == given.name and railing.height == given.height and match railing.row {
-    some(row) => given.row is some(number) and number == row + 1
-    none => given.distance == railing.distance
-  }
-}
-
-// Each row that's named has its list, and no other row has one.
-pub spec fn has_given_steps(own_steps: [Steps?], given: [OwnSteps]) -> Bool {
-  (every own in given {
-    1 <= own.row <= own_steps.size and own_steps[own.row - 1] == own.steps
-  })
-    and every row, steps in own_steps {
-      if steps is not none {
-        any own in given { own.row == row + 1 }
-      }
-    }
 }
 
 fn lay_out_rows(given: Profile) -> List<Row> {

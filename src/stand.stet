@@ -1,9 +1,8 @@
 // A finished stand: its heights, and what each of its rows can see.
 import ./definitions/room { Line }
+import ./definitions/steps { takes_lowest_step, takes_tallest_step_if_short, uses_available_steps }
 import ./definitions/visibility { has_clear_view, sees }
-import ./design {
-  lowest_floors, takes_lowest_step, takes_tallest_step_if_short, uses_available_steps,
-}
+import ./design { lowest_floors }
 import ./design_within_runs { floors_within }
 import ./fronts { is_best_within }
 import ./geometry { Length, Point, touchline }

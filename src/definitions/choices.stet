@@ -1,10 +1,9 @@
 // What counts as a choice of steps, and what it means that none does better. Only claims use these
 // definitions, and they call none of the code that they judge.
-import ../design { uses_available_steps }
 import ../geometry { Length }
 import ../profile { RunLimit }
-import ../runs { run_steps }
 import ../site { Site }
+import ./steps { run_steps, uses_available_steps }
 import ./visibility { clears }
 
 // A whole stand, with each step from its row's list, and no more runs than are allowed.

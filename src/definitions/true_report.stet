@@ -1,6 +1,5 @@
 // When the report's words and numbers are true of a stand. Only claims use these definitions, and
 // they call none of the code that they judge.
-import ../design { floor_before }
 import ../geometry { touchline }
 import ../profile { RunLimit }
 import ../site { Site }
@@ -11,6 +10,7 @@ import ./roof_heights {
   has_row_under_roof, is_lowest_clear_roof, is_lowest_roof, is_rerun, no_roof_height_clears,
 }
 import ./room { Line }
+import ./steps { floor_before }
 import ./visibility { clears, has_clear_view, is_all_clear }
 
 pub spec fn is_true_table(stand: Stand, lines: [List<Text>]) -> Bool {
