@@ -19,8 +19,8 @@ import ./stand { Stand }
 // clear view. Those rows have a clear view in our stand too, and none of them is higher.
 pub proof fn no_clear_stand_is_lower(site: Site, other: [Length], count: Int) {
   require other.size == site.rows.size, 0 <= count <= other.size, uses_available_steps(site, other)
-  require every row in 0..count { has_clear_view(site, other, row) }
-  claim every row in 0..count { has_clear_view(site, lowest_floors(site), row) }
+  require clears(site, other, count)
+  claim clears(site, lowest_floors(site), count)
   claim every row in 0..count { lowest_floors(site)[row] <= other[row] }
 
   stays_clear_and_lower(site, lowest_floors(site), other, count)
@@ -121,7 +121,7 @@ proof fn stays_clear_and_lower(site: Site, floors: [Length], other: [Length], co
   require floors.size == site.rows.size, other.size == site.rows.size, 0 <= count <= other.size
   require uses_available_steps(site, other)
   require every row in 0..count { takes_lowest_step(site, floors, row) }
-  require every row in 0..count { has_clear_view(site, other, row) }
+  require clears(site, other, count)
   claim every row in 0..count {
     has_clear_view(site, floors, row) and floors[row] <= other[row]
   }

@@ -8,7 +8,7 @@ import json
 import system
 import ./definitions/choices { no_choice_clears }
 import ./definitions/fit { fits_together }
-import ./definitions/visibility { clears }
+import ./definitions/visibility { is_all_clear }
 import ./design_proof { no_choice_does_better }
 import ./drawing
 import ./profile { RunLimit }
@@ -62,7 +62,7 @@ fn print_lowest_stand(given: Request, with_roof_height: Bool) -> u8 {
 
   // 0 means that every row of the printed stand is clear, and 1 that no stand within any limit on
   // runs would be.
-  claim if result == 0 { clears(given.site, stand.floors, given.site.rows.size) }
+  claim if result == 0 { is_all_clear(given.site, stand.floors) }
   claim if result == 1 {
     no_choice_clears(given.site, given.max_runs, given.site.rows.size)
   }

@@ -71,12 +71,14 @@ pub fn lowest_clear_roof(stand: Stand) -> ClearRoof? {
   }
 
   // A blocked stand's roof always has to go up.
-  claim if result is some(roof) and stand.site.roof is some(edge) and not is_all_clear(stand) {
+  claim if result is some(roof)
+      and stand.site.roof is some(edge)
+      and not is_all_clear(stand.site, stand.floors) {
     edge.height < roof.height
   }
 
   claim every other: Stand {
-    if result is some(roof) and is_rerun(stand, other) and is_all_clear(other) {
+    if result is some(roof) and is_rerun(stand, other) and is_all_clear(other.site, other.floors) {
       other.floors[other.floors.size - 1] == roof.back_floor
     }
   }
@@ -88,8 +90,11 @@ pub fn lowest_clear_roof(stand: Stand) -> ClearRoof? {
   back_floor = best.floors[best.floors.size - 1]
   prove every other: Stand {
     if is_rerun(stand, other) and other.site.roof is some(edge) {
-      is_all_clear(other) == (is_all_clear(best) and edge.height >= lowest)
-        and if is_all_clear(other) { other.floors[other.floors.size - 1] == back_floor }
+      is_all_clear(other.site, other.floors)
+          == (is_all_clear(best.site, best.floors) and edge.height >= lowest)
+        and if is_all_clear(other.site, other.floors) {
+          other.floors[other.floors.size - 1] == back_floor
+        }
     }
   } by {
     highest_roof_decides(best, lowest, other)
@@ -106,11 +111,12 @@ proof fn highest_roof_decides(best: Stand, lowest: Int, other: Stand) {
 
   spec height = other.site.roof?.height else 0
   spec back = best.floors.size - 1
-  claim is_all_clear(other) == (is_all_clear(best) and height >= lowest)
-  claim if is_all_clear(other) { other.floors[back] == best.floors[back] }
+  claim is_all_clear(other.site, other.floors)
+    == (is_all_clear(best.site, best.floors) and height >= lowest)
+  claim if is_all_clear(other.site, other.floors) { other.floors[back] == best.floors[back] }
 
   if best.site.roof is some(highest) and other.site.roof is some(edge) {
-    if is_all_clear(other) {
+    if is_all_clear(other.site, other.floors) {
       back_row_decides(other, edge, height)
       prove fits_under(other, height)
       higher_roof_fits_too(other, height, max_length)
@@ -122,7 +128,7 @@ proof fn highest_roof_decides(best: Stand, lowest: Int, other: Stand) {
       if height < lowest { higher_roof_fits_too(best, height, lowest - 1) }
     }
 
-    if is_all_clear(best) and height >= lowest {
+    if is_all_clear(best.site, best.floors) and height >= lowest {
       higher_roof_fits_too(best, lowest, height)
       stays_clear_if_it_fits(best, other)
     }
@@ -136,11 +142,11 @@ proof fn higher_roof_fits_too(stand: Stand, height: Int, higher: Int) {
 
 // If a clear stand fits under another roof, the stand for that roof is clear too, and no higher.
 proof fn stays_clear_if_it_fits(stand: Stand, other: Stand) {
-  require is_rerun(stand, other), is_all_clear(stand)
+  require is_rerun(stand, other), is_all_clear(stand.site, stand.floors)
   require other.site.roof is some(edge) and fits_under(stand, edge.height)
 
   spec back = stand.floors.size - 1
-  claim is_all_clear(other) and other.floors[back] <= stand.floors[back]
+  claim is_all_clear(other.site, other.floors) and other.floors[back] <= stand.floors[back]
 
   prove is_choice(other.site, other.max_runs, stand.floors)
   prove every row in 0..stand.floors.size { has_clear_view(other.site, stand.floors, row) } by {
@@ -199,7 +205,7 @@ proof fn back_row_decides(stand: Stand, edge: Point, height: Int) {
 
 // If a stand is called clear, its roof runs into no floor or railing that it's over.
 pub proof fn roof_is_above_clear_stand(stand: Stand, edge: Point) {
-  require is_all_clear(stand), stand.site.roof == edge
+  require is_all_clear(stand.site, stand.floors), stand.site.roof == edge
   claim every at, row in stand.site.rows {
     if edge.distance < row.back { stand.floors[at] < edge.height }
   }

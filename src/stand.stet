@@ -1,7 +1,7 @@
 // A finished stand: its heights, and what each of its rows can see.
 import ./definitions/room { Line }
 import ./definitions/steps { takes_lowest_step, takes_tallest_step_if_short, uses_available_steps }
-import ./definitions/visibility { has_clear_view, sees }
+import ./definitions/visibility { clears, has_clear_view, is_all_clear, sees }
 import ./design { lowest_floors }
 import ./design_within_runs { floors_within }
 import ./fronts { is_best_within }
@@ -52,7 +52,7 @@ pub fn Stand.lowest(site: Site, max_runs: RunLimit? = none) -> Stand {
 }
 
 pub fn Stand.is_clear(self) -> Bool {
-  claim result == every row in 0..@floors.size { has_clear_view(@site, @floors, row) }
+  claim result == is_all_clear(@site, @floors)
 
   @views.all(seen => seen.is_clear())
 }
@@ -60,9 +60,7 @@ pub fn Stand.is_clear(self) -> Bool {
 pub fn Stand.first_blocked_row(self) -> Size? {
   claim (result is none) == @is_clear()
   claim if result is some(row) { not has_clear_view(@site, @floors, row) }
-  claim if result is some(row) {
-    every ahead in 0..row { has_clear_view(@site, @floors, ahead) }
-  }
+  claim if result is some(row) { clears(@site, @floors, row) }
 
   @views.find_where(seen => not seen.is_clear())
 }

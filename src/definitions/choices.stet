@@ -4,7 +4,7 @@ import ../geometry { Length }
 import ../profile { RunLimit }
 import ../site { Site }
 import ./steps { run_steps, uses_available_steps }
-import ./visibility { clears }
+import ./visibility { clears, is_all_clear }
 
 // A whole stand, with each step from its row's list, and no more runs than are allowed.
 pub spec fn is_choice(site: Site, max_runs: RunLimit?, floors: [Length]) -> Bool {
@@ -25,7 +25,7 @@ pub spec fn no_clear_choice_is_lower(site: Site, floors: [Length]) -> Bool {
   require floors.size == site.rows.size
 
   every other: List<Length> {
-    if is_choice(site, none, other) and clears(site, other, other.size) {
+    if is_choice(site, none, other) and is_all_clear(site, other) {
       every row in 0..floors.size { floors[row] <= other[row] }
     }
   }
@@ -35,7 +35,7 @@ pub spec fn no_back_row_is_lower(site: Site, max_runs: RunLimit, floors: [Length
   require floors.size == site.rows.size
 
   every other: List<Length> {
-    if is_choice(site, max_runs, other) and clears(site, other, other.size) {
+    if is_choice(site, max_runs, other) and is_all_clear(site, other) {
       floors[floors.size - 1] <= other[floors.size - 1]
     }
   }

@@ -52,13 +52,13 @@ pub spec fn is_rerun(stand: Stand, other: Stand) -> Bool {
 pub spec fn is_lowest_clear_roof(stand: Stand, height: Int) -> Bool {
   height <= longest and every other: Stand {
     if is_rerun(stand, other) and other.site.roof is some(edge) {
-      is_all_clear(other) == (edge.height >= height)
+      is_all_clear(other.site, other.floors) == (edge.height >= height)
     }
   }
 }
 
 pub spec fn no_roof_height_clears(stand: Stand) -> Bool {
   every other: Stand {
-    if is_rerun(stand, other) { not is_all_clear(other) }
+    if is_rerun(stand, other) { not is_all_clear(other.site, other.floors) }
   }
 }

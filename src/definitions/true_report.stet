@@ -103,7 +103,7 @@ pub spec fn is_true_run_limit_line(site: Site, max_runs: RunLimit?, cells: [Text
 
 pub spec fn shows_outcome(stand: Stand, cell: Str) -> Bool {
   rows = stand.floors.size
-  (if clears(stand.site, stand.floors, rows) { cell == "{stand.floors[rows - 1]}" })
+  (if is_all_clear(stand.site, stand.floors) { cell == "{stand.floors[rows - 1]}" })
     and every row in 0..rows {
       if clears(stand.site, stand.floors, row) and not clears(stand.site, stand.floors, row + 1) {
         cell == "blocked at row {row + 1}"
@@ -115,7 +115,7 @@ pub spec fn is_true_roof_advice(stand: Stand, text: Str) -> Bool {
   opaque
 
   if not has_row_under_roof(stand.site) { return text == "No row is under a roof.\n" }
-  if is_all_clear(stand) { return gives_own_height(stand, text, "") }
+  if is_all_clear(stand.site, stand.floors) { return gives_own_height(stand, text, "") }
   warning = "No roof height clears every row, so don't build to this one.\n"
   gives_clear_height(stand, text)
     or (gives_own_height(stand, text, warning) and no_roof_height_clears(stand))
@@ -157,7 +157,7 @@ pub spec fn is_true_summary(stand: Stand, text: Str) -> Bool {
   site = stand.site
   rows = site.rows.size
   height = "The back row's floor is {stand.floors[rows - 1]} mm above the pitch.\n"
-  if clears(site, stand.floors, rows) {
+  if is_all_clear(site, stand.floors) {
     return if stand.max_runs is some(limit) {
       text
           == height

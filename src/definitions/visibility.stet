@@ -2,7 +2,6 @@
 // none of the code that they judge. `floors` has the height of each row's floor, from the front.
 import ../geometry { Length, Point, touchline }
 import ../site { Railing, Site }
-import ../stand { Stand }
 
 // How far this row's line to `target` is above a point, times the line's horizontal length.
 pub spec fn above(
@@ -125,6 +124,8 @@ pub spec fn clears(site: Site, floors: [Length], count: Int) -> Bool {
   every row in 0..count { has_clear_view(site, floors, row) }
 }
 
-pub spec fn is_all_clear(stand: Stand) -> Bool {
-  clears(stand.site, stand.floors, stand.floors.size)
+pub spec fn is_all_clear(site: Site, floors: [Length]) -> Bool {
+  require floors.size == site.rows.size
+
+  clears(site, floors, floors.size)
 }
