@@ -7,29 +7,12 @@ import ./definitions/steps { floor_before, is_high_enough, takes_lowest_step, us
 import ./definitions/visibility {
   above, clears, clears_floor_edges, clears_railings, clears_rows, has_clear_view, sees,
 }
-import ./design { lowest_floors }
 import ./fronts { clear_front_has_clear_views, is_best_front, is_best_within }
 import ./geometry { Length, touchline }
 import ./profile { RunLimit }
 import ./runs { fewer_rows_have_no_more_runs }
 import ./site { Site }
 import ./stand { Stand }
-
-// Take any other stand that's built from the available steps, and whose first `count` rows have a
-// clear view. Those rows have a clear view in our stand too, and none of them is higher.
-pub proof fn no_clear_stand_is_lower(site: Site, other: [Length], count: Int) {
-  require other.size == site.rows.size, 0 <= count <= other.size, uses_available_steps(site, other)
-  require clears(site, other, count)
-  claim clears(site, lowest_floors(site), count)
-  claim every row in 0..count { lowest_floors(site)[row] <= other[row] }
-
-  stays_clear_and_lower(site, lowest_floors(site), other, count)
-}
-
-// However many of its rows are blocked, a stand keeps to its limit on runs, and to each row's list.
-pub proof fn every_stand_is_allowed(stand: Stand) {
-  claim is_choice(stand.site, stand.max_runs, stand.floors)
-}
 
 // What the closing sentences say about other choices of steps is true of any Stand.
 pub proof fn no_choice_does_better(stand: Stand, count: Int) {
@@ -117,7 +100,7 @@ pub proof fn unlimited_stands_end_alike(stand: Stand, other: Stand, count: Int) 
   }
 }
 
-proof fn stays_clear_and_lower(site: Site, floors: [Length], other: [Length], count: Int) {
+pub proof fn stays_clear_and_lower(site: Site, floors: [Length], other: [Length], count: Int) {
   require floors.size == site.rows.size, other.size == site.rows.size, 0 <= count <= other.size
   require uses_available_steps(site, other)
   require every row in 0..count { takes_lowest_step(site, floors, row) }

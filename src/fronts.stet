@@ -1,6 +1,6 @@
-// What it means for some rows from the front to be the best that a limit on runs allows. Only
-// claims use these definitions. A front has the floors of those rows, and may stop short of the
-// back row.
+// Steps in the proof that the search is right: what it means for some rows from the front to be the
+// best that a limit on runs allows. A front has the floors of those rows, and may stop short of the
+// back row. Nothing here runs.
 import ./definitions/steps { available_steps, floor_before, run_steps, uses_available_steps }
 import ./definitions/visibility { clears }
 import ./geometry { Length }

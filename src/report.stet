@@ -17,18 +17,11 @@ pub fn describe(stand: Stand, with_roof_height: Bool = false) -> Text {
   about_each_row(stand) + roof + about_whole_stand(stand)
 }
 
-// Asking for the roof height adds that advice and a blank line, and changes nothing else.
-pub proof fn roof_advice_is_all_that_is_added(stand: Stand) {
-  claim describe(stand, false) == about_each_row(stand) + about_whole_stand(stand)
-  claim describe(stand, true)
-    == about_each_row(stand) + roof_advice(stand) + "\n" + about_whole_stand(stand)
-}
-
-fn about_each_row(stand: Stand) -> Text {
+pub fn about_each_row(stand: Stand) -> Text {
   paragraph(row_table(stand)) + paragraph(explain_blocked_rows(stand))
 }
 
-fn about_whole_stand(stand: Stand) -> Text {
+pub fn about_whole_stand(stand: Stand) -> Text {
   limit = stand.max_runs else return summary(stand)
   paragraph(run_table(stand)) + paragraph(run_limit_table(stand.site, limit)) + summary(stand)
 }

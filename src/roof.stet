@@ -4,9 +4,7 @@ import ./definitions/roof_heights {
   differs_only_in_roof_height, fits_under, has_row_under_roof, is_lowest_clear_roof, is_lowest_roof,
   is_rerun, no_roof_height_clears,
 }
-import ./definitions/visibility {
-  above, has_clear_view, is_all_clear, sees, stays_under_roof, top_of,
-}
+import ./definitions/visibility { above, has_clear_view, is_all_clear, sees, stays_under_roof }
 import ./design_proof { no_choice_does_better }
 import ./geometry { Length, Point, max_length, touchline }
 import ./site { Site }
@@ -203,25 +201,7 @@ proof fn back_row_decides(stand: Stand, edge: Point, height: Int) {
   }
 }
 
-// If a stand is called clear, its roof runs into no floor or railing that it's over.
-pub proof fn roof_is_above_clear_stand(stand: Stand, edge: Point) {
-  require is_all_clear(stand.site, stand.floors), stand.site.roof == edge
-  claim every at, row in stand.site.rows {
-    if edge.distance < row.back { stand.floors[at] < edge.height }
-  }
-
-  claim every railing in stand.site.railings {
-    if edge.distance <= railing.distance { top_of(railing, stand.floors) <= edge.height }
-  }
-
-  back = stand.floors.size - 1
-  prove has_clear_view(stand.site, stand.floors, back)
-  prove every row in 0..stand.floors.size { stand.floors[row] <= stand.floors[back] } by {
-    floors_never_fall(stand, row, back)
-  }
-}
-
-proof fn floors_never_fall(stand: Stand, row: Int, behind: Int) {
+pub proof fn floors_never_fall(stand: Stand, row: Int, behind: Int) {
   require 0 <= row <= behind < stand.floors.size
   claim stand.floors[row] <= stand.floors[behind]
 

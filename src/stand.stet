@@ -93,17 +93,3 @@ pub fn Stand.high_ball_gap(self, row: Int) -> Gap? {
   proof view.finds_tightest(@line(row, @site.high_ball), sight)
   if sight.is_clear() { sight.tightest_at_roof() } else { sight.tightest() }
 }
-
-// Nobody has less room than they're told: wherever either line passes, the gap is at least one of
-// the row's two spares.
-pub proof fn no_room_is_overstated(stand: Stand, row: Int, obstacle: view.Obstacle) {
-  require 0 <= row < stand.floors.size
-  claim stand.line(row, touchline).allows_for(obstacle, stand.touchline_gap(row))
-  claim stand.line(row, stand.site.high_ball).allows_for(obstacle, stand.touchline_gap(row))
-    or stand.line(row, stand.site.high_ball).allows_for(obstacle, stand.high_ball_gap(row))
-
-  low = stand.line(row, touchline)
-  if low.passes(obstacle) and obstacle is not :roof_edge | :roof_at_eyes {
-    room.high_ball_has_more_room(low, stand.line(row, stand.site.high_ball), obstacle)
-  }
-}

@@ -1,6 +1,6 @@
 // How much room a line really has at each obstacle, and which obstacle is the tightest. Only claims
 // use these definitions, and they call none of the code that they judge.
-import ../geometry { Length, Point, touchline }
+import ../geometry { Length, Point }
 import ../site { Site }
 import ../view { Gap, Obstacle, Sight }
 import ./visibility { above, sees, stays_under_roof, top_of }
@@ -21,7 +21,7 @@ pub spec fn Line.passes(self, obstacle: Obstacle) -> Bool {
 }
 
 // The vertical gap beyond any required clearance, times the line's horizontal length.
-spec fn Line.scaled_gap(self, obstacle: Obstacle) -> Int {
+pub spec fn Line.scaled_gap(self, obstacle: Obstacle) -> Int {
   require @passes(obstacle)
 
   match obstacle {
@@ -34,7 +34,7 @@ spec fn Line.scaled_gap(self, obstacle: Obstacle) -> Int {
   }
 }
 
-spec fn Line.above(self, distance: Int, height: Int) -> Int {
+pub spec fn Line.above(self, distance: Int, height: Int) -> Int {
   above(@site, @floors, @row, @target, distance, height)
 }
 
@@ -50,7 +50,7 @@ pub spec fn Line.spare(self, obstacle: Obstacle) -> Int {
   @scaled_gap(obstacle).floor_div(@run())
 }
 
-spec fn Line.run(self) -> Int { @site.rows[@row].eye - @target.distance }
+pub spec fn Line.run(self) -> Int { @site.rows[@row].eye - @target.distance }
 
 // `gap` names an obstacle that the line passes, and gives the real spare there.
 pub spec fn Line.measures(self, gap: Gap) -> Bool {
@@ -104,50 +104,4 @@ pub spec fn Line.has_room_under_roof(self, gap: Gap?) -> Bool {
     some(found) => stays_under_roof(@site, @floors, @row, @target, found.spare)
     none => if @site.roof is some(edge) { edge.distance > @site.rows[@row].eye }
   }
-}
-
-// Whichever gap the table shows for a line, it doesn't overstate the room under the roof.
-pub proof fn no_room_under_roof_is_overstated(line: Line, gap: Gap?) {
-  require line.is_tightest(gap) or line.is_high_ball_gap(gap)
-  claim line.has_room_under_roof(gap)
-
-  if gap is some(found) { roof_is_closest_at_an_end(line, found.spare) }
-}
-
-// A straight line that has this gap at the roof's edge and at the eye has it all the way between.
-proof fn roof_is_closest_at_an_end(line: Line, gap: Int) {
-  require if line.passes(:roof_edge) {
-    gap <= line.spare(:roof_edge) and gap <= line.spare(:roof_at_eyes)
-  }
-
-  claim stays_under_roof(line.site, line.floors, line.row, line.target, gap)
-
-  if line.site.roof is some(edge) and line.passes(:roof_edge) {
-    eye = line.site.rows[line.row].eye
-    prove line.above(edge.distance, edge.height - gap) <= 0
-    prove line.above(eye, edge.height - gap) <= 0
-  }
-}
-
-// Behind the touchline, the line to a high ball is never below the line to the touchline.
-pub proof fn high_ball_has_more_room(low: Line, high: Line, obstacle: Obstacle) {
-  require low == Line { ..high, target: touchline }, low.passes(obstacle)
-  require obstacle is not :roof_edge | :roof_at_eyes
-  claim high.passes(obstacle) and low.spare(obstacle) <= high.spare(obstacle)
-
-  (distance, top) = match obstacle {
-    :heads(ahead) =>
-      (low.site.rows[ahead].eye, low.floors[ahead] + low.site.eye_height + low.site.clearance)
-    :railing(at) => (low.site.railings[at].distance, top_of(low.site.railings[at], low.floors))
-    :floor_edge(under) => (low.site.rows[under].front, low.floors[under])
-    :roof_edge | :roof_at_eyes => (0, 0)
-  }
-
-  // Raise the obstacle by its spare. It's still under the low line, so it's no higher than the eye,
-  // and the high line passes over it too.
-  prove 0 < distance < low.run()
-  prove low.above(distance, top + low.spare(obstacle)) >= 0
-  prove top + low.spare(obstacle) <= low.floors[low.row] + low.site.eye_height
-  prove high.above(distance, top + low.spare(obstacle)) >= 0
-  prove low.spare(obstacle) * high.run() <= high.scaled_gap(obstacle)
 }
