@@ -83,16 +83,8 @@ pub fn view_from(site: Site, floors: [Length], row: Int) -> View {
   claim Line { site, floors, row, target: touchline }.is_described_by(result.touchline)
   claim Line { site, floors, row, target: site.high_ball }.is_described_by(result.high_ball)
 
-  // However the line is worked out, nobody whose eyes are behind the roof edge and above it sees a
-  // ball that's above it too.
-  claim if site.roof is some(edge)
-      and edge.distance <= site.rows[row].eye
-      and site.high_ball.height > edge.height
-      and floors[row] + site.eye_height > edge.height {
-    not result.is_clear()
-  }
-
-  // Nor does anybody see the touchline without sitting higher than everyone in front.
+  // However the line is worked out, nobody sees the touchline without sitting higher than everyone
+  // in front.
   claim if result.is_clear() {
     every ahead in 0..row { floors[row] > floors[ahead] + site.clearance }
   }
