@@ -6,6 +6,7 @@ import ./stand { Stand }
 
 pub fn roof_advice(stand: Stand) -> Text {
   claim is_true_roof_advice(stand, result)
+  claim never panics
 
   (some(edge), some(lowest)) =
     (stand.site.roof, lowest_roof(stand)) else return "No row is under a roof.\n"
