@@ -17,20 +17,26 @@ There are none.
 ## Other rules
 
 ### Sight lines
-- Clearance is measured straight up from the eyes of each row in front. So it has to include the top of the head, and a clearance of 0 accepts a line through someone's eyes.
+- Clearance is measured straight up, and has to include the top of the head. A clearance of 0 accepts a line through someone's eyes.
 - Clearance doesn't apply to railings, floors or the roof. A line that exactly touches one of them is clear.
 - Railings are solid, so nobody sees through or under one.
-- The roof doesn't limit a row whose eyes are in front of its edge, even if they're higher than it.
+- A row is under the roof if its eyes are at the edge's distance or further back. The roof doesn't limit any other row, even one that's higher than it.
 
 ### Choosing the stand
 - Without `max_runs`, each row takes the lowest step that lets it see the touchline over what's in front, or the tallest if none does. It's raised even if the roof then hides its high ball, or is below its eyes. The rows behind a blocked one are still built and checked.
+- A step that comes back after a different one begins a new run.
 - With `max_runs`, a tie goes to the stand with the fewest runs, and then to the lower floor in the last row where they differ. If no stand is clear, the same goes for the ways of clearing the most rows from the front.
 - Behind those rows, row 1 and rows with their own steps are chosen as they are without `max_runs`, and all the others share one step. If no run is left, it's the last run's. Otherwise it's the lowest that lifts all of those others over what's in front, or the tallest if none does. If that's the last run's step too, they're part of that run.
 
 ### The report
 - If two obstacles have the same whole millimetres to spare, the table names the first in the order heads, railing, floor edge, roof edge, roof at the eyes. Of two rows it's the nearer, and of two railings the one that's listed later.
-- A floor that's level with the pitch has no edge, so it's never named.
-- The sentences on a blocked line come in the order heads, railings, floor edge, roof edge. A row whose eyes are above the roof gets one sentence on that, after all its others.
+- A clear line to the high ball may pass closer to heads, a railing or a floor than its Spare says, but it always has at least the touchline's Spare there.
+- A row's own floor edge can limit it. A floor that's level with the pitch has no edge, so it's never named.
+- The roof limits a line in two places: at the `roof edge`, and as `roof at the eyes`, whose Spare is the roof's height less that of the eyes.
+- The sentences on a blocked line are on the worst heads, each railing in the profile's order, the worst floor edge and the roof edge, in that order. A row whose eyes are above the roof gets one sentence on that, after all its others.
+- The row table is followed by those sentences, any roof advice, the tables on runs and the closing lines, with a blank line between each part and the next. The table of runs is left out if there are none.
+- A roof height "for this stand" is where the back row's line to the high ball passes the edge, rounded up, or that row's eyes if the ball is lower than they are. It comes with "can be as low as" if the profile's roof is at least that high, and otherwise with "has to be raised to".
+- The line on headroom comes straight after a roof height, and is measured in the stand that the height is for.
 - If only a roof above 1,000 km would clear a stand, the club is told that no roof height clears every row.
 - Where several rows share a character in the drawing, it shows as blocked if any of them is.
 
