@@ -47,8 +47,8 @@ test "a blocked stand is still printed, and exits with 1" with scenarios {
   })
 }
 
-// The club's row 8 has a line to this test's ball that passes the roof's edge at 3,871 mm, but its
-// eyes are 4,300 mm up.
+// With the low ball below, row 8's line passes the roof's edge at 3,871 mm, but its eyes are
+// 4,300 mm up.
 table LowBall    | roof: Length | advice: Str                                       | exit_code: u8 {
   below_the_line | 3870         | "For a clear stand, the roof has to be raised to" | 1
   at_the_line    | 3871         | "For a clear stand, the roof has to be raised to" | 1
